@@ -1,0 +1,22 @@
+# Notes
+
+## Open questions
+- **What does it mean for a group to "move together"?** By default, what it means in the literature:
+  the members have independent values, are always changed in the same run, and get one share. It
+  could also mean that they rise and fall as one, so a group can ask for that with `in_lockstep`.
+- **Are the user's "random numbers" a seed or the numbers themselves?** Either is accepted.
+- **Is every negligible input "safe to hold fixed"?** Not here. Thirty inputs of 3% each are all
+  negligible at 5%, and fixing them all would remove nearly all the variance. So the list has only
+  as many as stay below the threshold together.
+- **What is the threshold?** The spec gives none. It's a share of the variance, and 5% unless the
+  user sets it. Intervals are at 95% unless the user sets that.
+- **How is an input spread over its range?** Evenly, since a range is all that the user gives.
+
+## Rules that must always hold
+1. I'm never asked for more runs than my budget, over both stages together.
+2. I get the same answer whatever order my results come back in.
+3. When a run fails, nothing from its block is used, no other block is lost, and I'm told.
+4. An input is called negligible, or safe to hold fixed, only when the upper end of its total effect
+   is below my threshold. Screening alone never decides that.
+5. My model is never given a value outside an input's range, and a group always moves together.
+6. The shares are right: an interval holds the true share about as often as it says.
