@@ -1,0 +1,108 @@
+// The model's inputs and their groups, checked and arranged for sampling.
+//
+// A *factor* is what gets a share: a group, or an input that's in no group. An *axis* is one random
+// position from 0 to 1. Each input has its own axis, except that a lockstep group shares one.
+
+// An uncertain input, which is equally likely to be anywhere from low to high.
+pub data Input { name: Text, low: F64, high: F64 }
+
+// Inputs that are always changed in the same run, and get one share between them. In lockstep they
+// are also all at the same fraction of their ranges. Otherwise their values are independent.
+pub data Group { name: Text, members: List<Text>, in_lockstep: Bool = false }
+
+pub type InputError =
+  | no_inputs
+  | bad_range(input: Text)
+  | repeated_name(name: Text)
+  | empty_group(group: Text)
+  | unknown_member(group: Text, member: Text)
+  | grouped_twice(input: Text)
+
+InputError is Shown {
+  fn text(self) -> Text {
+    match self {
+      :no_inputs => "a study needs at least one input"
+      :bad_range(input) => "the range of {input} must be finite, with its low end first"
+      :repeated_name(name) => "more than one input or group is named {name}"
+      :empty_group(group) => "the group {group} has no members"
+      :unknown_member(group, member) => "the group {group} lists {member}, which isn't an input"
+      :grouped_twice(input) => "{input} is listed in groups more than once"
+    }
+  }
+}
+
+pub data Factor { name: Text, inputs: List<Text> = [], axes: List<Int> = [] }
+
+pub type Space {
+  pub readonly inputs: List<Input>,
+  // These are in the order of their first inputs.
+  pub readonly factors: List<Factor>,
+  pub readonly axis_count: Size,
+  axis_of_input: List<Int>,
+}
+  claim every input in @inputs { input.has_range() }
+
+pub fn Space.new(inputs: [Input], groups: [Group]) -> Space fails InputError {
+  if inputs.is_empty() { fail :no_inputs }
+  if inputs.first_where(input => not input.has_range()) is some(bad) { fail :bad_range(bad.name) }
+  check_names(inputs, groups)
+  group_of = groups_by_member(inputs, groups)
+
+  var factors = Map<Text, Factor>(), axis_of_input = List<Int>(), axis_count = 0
+  for input in inputs {
+    group = group_of.get(input.name)
+    name = if group is some(at) { groups[at].name } else { input.name }
+    edit factor = factors.get_or_insert(name, Factor { name })
+    in_lockstep = group is some(at) and groups[at].in_lockstep
+    if factor.axes.is_empty() or not in_lockstep {
+      factor.axes.push(axis_count)
+      axis_count += 1
+    }
+
+    factor.inputs.push(input.name)
+    axis_of_input.push(factor.axes[factor.axes.size - 1])
+  }
+
+  Space { inputs, factors: factors.values(), axis_count, axis_of_input }
+}
+
+// Turns a position on each axis into a value for each input.
+pub fn Space.values_at(self, positions: [F64]) -> List<F64> {
+  require positions.size == @axis_count
+
+  List.filled_by(@inputs.size, at => @inputs[at].value_at(positions[@axis_of_input[at]]))
+}
+
+fn Input.has_range(self) -> Bool { @low.is_finite() and @high.is_finite() and @low <= @high }
+
+fn Input.value_at(self, position: F64) -> F64 {
+  require @has_range(), 0.0 <= position <= 1.0
+
+  // `high - low` could overflow. The clamp only undoes rounding.
+  (@low * (1.0 - position) + @high * position).clamp(@low, @high)
+}
+
+// A report names inputs and groups side by side, so they can't share a name either.
+fn check_names(inputs: [Input], groups: [Group]) fails InputError {
+  var seen = Set<Text>()
+  for name in inputs.map(input => input.name) + groups.map(group => group.name) {
+    if seen.has(name) { fail :repeated_name(name) }
+    seen.add(name)
+  }
+}
+
+// Maps the name of each grouped input to its group's index.
+fn groups_by_member(inputs: [Input], groups: [Group]) -> Map<Text, Int> fails InputError {
+  names = Set.of(inputs.map(input => input.name))
+  var group_of = Map<Text, Int>()
+  for at, group in groups {
+    if group.members.is_empty() { fail :empty_group(group.name) }
+    for member in group.members {
+      if not names.has(member) { fail :unknown_member(group.name, member) }
+      if group_of.has(member) { fail :grouped_twice(member) }
+      group_of[member] = at
+    }
+  }
+
+  group_of
+}
