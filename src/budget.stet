@@ -1,0 +1,59 @@
+// Divides the run budget between the two stages: screening, and then measuring the shares.
+
+// Screening takes a fifth of the budget, unless either stage would then have too few blocks.
+const screening_divisor = 5
+const min_screening_blocks = 5
+
+// This is about twice what an interval needs, so that a study can afford to lose some.
+pub const min_measuring_blocks = 64
+
+pub type Count = Size where it >= 1
+
+// A stage's runs, which have consecutive ids and come in matched blocks of one size.
+pub data Layout { first_run: Size, block_size: Count, blocks: Size }
+
+// Returns the id that follows the stage's last run.
+pub fn Layout.end(self) -> Int { @start_of(@blocks) }
+
+pub fn Layout.start_of(self, block: Int) -> Int { @first_run + block * @block_size }
+
+pub fn Layout.has(self, run: Int) -> Bool { @first_run <= run < @end() }
+
+pub fn Layout.block_of(self, run: Int) -> Int { (run - @first_run) / @block_size }
+
+// Returns the runs that it takes to screen every factor, and then to measure one against the rest.
+pub fn smallest(factors: Count) -> Int {
+  min_screening_blocks * (factors + 1) + smallest_measuring(factors)
+}
+
+fn smallest_measuring(factors: Count) -> Int { min_measuring_blocks * (min(factors, 2) + 2) }
+
+// A screening block has a base run, and a run for each factor.
+pub fn screening(budget: Size, factors: Count) -> Layout {
+  require budget >= smallest(factors)
+
+  claim result.blocks >= min_screening_blocks
+  claim result.end() + smallest_measuring(factors) <= budget
+
+  block_size = factors + 1
+  runs = min(budget / screening_divisor, budget - smallest_measuring(factors))
+  Layout { first_run: 0, block_size, blocks: max(runs / block_size, min_screening_blocks) }
+}
+
+// Returns how many shares can be measured with the runs that are left.
+pub fn affordable_shares(budget: Size, spent: Size) -> Int {
+  (budget - spent) / min_measuring_blocks - 2
+}
+
+// A measuring block has a base run, a run for each share, and a run with everything changed.
+pub fn measuring(budget: Size, spent: Size, shares: Count) -> Layout {
+  require spent <= budget, shares <= affordable_shares(budget, spent)
+
+  claim result.first_run == spent and result.blocks >= min_measuring_blocks
+
+  // It fits, and another block wouldn't.
+  claim budget - result.block_size < result.end() <= budget
+
+  block_size = shares + 2
+  Layout { first_run: spent, block_size, blocks: (budget - spent) / block_size }
+}
