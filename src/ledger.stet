@@ -1,0 +1,94 @@
+// Keeps the results of one stage. Everything is read out in order of id, so the order in which the
+// results arrived leaves no trace.
+
+import ./budget { Layout }
+
+// How a run ended. A value that's NaN or infinite counts as a failure.
+pub type Outcome = value(F64) | failed(reason: Text)
+
+pub type RunError = unknown_run(id: Int) | conflicting_outcome(id: Int)
+
+RunError is Shown {
+  fn text(self) -> Text {
+    match self {
+      :unknown_run(id) => "run {id} hasn't been planned"
+      :conflicting_outcome(id) => "run {id} already has a different outcome"
+    }
+  }
+}
+
+pub type Ledger {
+  pub readonly layout: Layout,
+  pub readonly outcomes: Map<Int, Outcome> = Map(),
+  // These are the blocks in which a run failed.
+  pub readonly dropped: Set<Int> = Set(),
+  // This is the lowest id that's pending, or the layout's end.
+  first_pending: Int,
+}
+
+pub fn Ledger.new(layout: Layout) -> Ledger { Ledger { layout, first_pending: layout.first_run } }
+
+// Keeps a run's outcome. The same one may come again, as it can from a job queue. A different one
+// is refused, since keeping either silently would make the answer depend on their order.
+pub fn Ledger.record(edit self, run: Int, outcome: Outcome) fails RunError {
+  if not @layout.has(run) { fail :unknown_run(run) }
+  kept = outcome.finite_or_failed()
+  if @outcomes.get(run) is some(earlier) and earlier != kept { fail :conflicting_outcome(run) }
+
+  if kept is :failed(_) { @dropped.add(@layout.block_of(run)) }
+  @outcomes[run] = kept
+  while not @is_done() and not @is_pending(@first_pending) { @first_pending += 1 }
+}
+
+fn Outcome.finite_or_failed(self) -> Outcome {
+  if self is :value(output) and not output.is_finite() {
+    :failed("the output was {output}")
+  } else {
+    self
+  }
+}
+
+pub fn Ledger.is_done(self) -> Bool { @first_pending >= @layout.end() }
+
+// Nobody has to evaluate the rest of a dropped block.
+fn Ledger.is_pending(self, run: Int) -> Bool {
+  not @outcomes.has(run) and not @dropped.has(@layout.block_of(run))
+}
+
+// Returns the first ids, from `from` on, whose outcomes are still needed.
+pub fn Ledger.pending(self, from: Int, limit: Size) -> List<Int> {
+  var runs = List<Int>()
+  for run in max(from, @first_pending)..@layout.end() {
+    if runs.size == limit { break }
+    if @is_pending(run) { runs.push(run) }
+  }
+
+  runs
+}
+
+// Returns the outputs of each block whose runs all gave a value.
+pub fn Ledger.complete_blocks(self) -> List<List<F64>> {
+  List.filled_by(@layout.blocks, block => block).filter_map(block => @outputs_of(block))
+}
+
+fn Ledger.outputs_of(self, block: Int) -> List<F64>? {
+  start = @layout.start_of(block)
+  var outputs = List<F64>()
+  for slot in 0..@layout.block_size {
+    some(:value(output)) = @outcomes.get(start + slot) else return none
+    outputs.push(output)
+  }
+
+  outputs
+}
+
+// Returns the id and the reason of each failed run.
+pub fn Ledger.failures(self) -> List<(Int, Text)> {
+  var failures = List<(Int, Text)>()
+  for run, outcome in @outcomes {
+    if outcome is :failed(reason) { failures.push((run, reason)) }
+  }
+
+  failures.sort_by(failure => failure.0)
+  failures
+}
