@@ -1,0 +1,97 @@
+// Morris screening, which decides from a few blocks which factors are worth a share of their own.
+//
+// A factor's *elementary effect* in a block is the change in the output when it moves, divided by
+// the fraction of its range that it moved.
+
+import ./sampling { Block }
+import ./scale { Scale }
+import ./space { Factor }
+
+// The factors that are screened out may seem to have this much of the threshold between them. The
+// rest is room for screening's error, and for the width of their interval when they're measured.
+const screened_part_of_threshold = 0.25
+
+// A complete block. Its outputs are the base point's, and then one for each factor.
+pub data Trial { block: Block, outputs: List<F64> }
+
+// A summary of the elementary effects of an input or a group, in the output's own unit.
+pub data Effect {
+  name: Text,
+  // This is their mean size, which says how much the input matters.
+  mu_star: F64,
+  // These are their mean and standard deviation. A large sigma shows curvature or interactions. A
+  // group whose members move in different directions has neither.
+  mu: F64?,
+  sigma: F64?,
+}
+
+// What screening found. `kept` and `screened_out` hold the indexes of factors.
+pub data Selection { effects: List<Effect>, kept: List<Int>, screened_out: List<Int> }
+
+// Screens out the weakest factors. They share one of the `max_shares` that can be measured.
+pub fn screen(factors: [Factor], trials: [Trial], threshold: F64, max_shares: Int) -> Selection {
+  require max_shares >= 1
+
+  // One block isn't evidence against any factor.
+  if trials.size < 2 {
+    return select([], List.filled(factors.size, 0.0), threshold, max_shares)
+  }
+
+  scale = Scale.fitting(trials.map(trial => trial.outputs))
+  var effects = List<Effect>(), weights = List<F64>()
+  for at, factor in factors {
+    elementary = trials.map(trial => {
+      change = scale.apply(trial.outputs[at + 1]) - scale.apply(trial.outputs[0])
+      change / trial.block.step(factor.axes)
+    })
+
+    effects.push(summarize(factor, elementary, scale))
+
+    // Unlike mu*, the mean square is roughly in proportion to the factor's total effect.
+    weights.push(mean(elementary.map(effect => effect * effect)))
+  }
+
+  effects.sort_by(effect => -effect.mu_star)
+  select(effects, weights, threshold, max_shares)
+}
+
+// Returns the factors that each measured share covers. Those that were screened out come last.
+pub fn Selection.shares(self) -> List<List<Int>> {
+  var shares: List<List<Int>> = @kept.map(factor => List.filled(1, factor))
+  if not @screened_out.is_empty() { shares.push(@screened_out) }
+  shares
+}
+
+fn summarize(factor: Factor, elementary: [F64], scale: Scale) -> Effect {
+  mu_star = scale.undo(mean(elementary.map(effect => effect.abs())))
+  if factor.axes.size > 1 {
+    return Effect { name: factor.name, mu_star, mu: none, sigma: none }
+  }
+
+  mu = mean(elementary)
+  variance = elementary.sum(effect => (effect - mu).powi(2)) / F64(elementary.size - 1)
+  Effect { name: factor.name, mu_star, mu: scale.undo(mu), sigma: scale.undo(variance.sqrt()) }
+}
+
+fn select(
+  take effects: List<Effect>,
+  weights: [F64],
+  threshold: F64,
+  max_shares: Int,
+) -> Selection {
+  ranked = List.filled_by(weights.size, factor => factor).sorted_by(factor => -weights[factor])
+  allowed = weights.sum() * threshold * screened_part_of_threshold
+  var kept = ranked.size, screened_weight = 0.0
+  while kept > 0 and screened_weight + weights[ranked[kept - 1]] < allowed {
+    kept -= 1
+    screened_weight += weights[ranked[kept]]
+  }
+
+  if ranked.size > max_shares { kept = min(kept, max_shares - 1) }
+
+  // Screening out a single factor would save no runs.
+  if kept == ranked.size - 1 { kept = ranked.size }
+  Selection { effects, kept: ranked[..kept], screened_out: ranked[kept..].sorted() }
+}
+
+fn mean(numbers: [F64]) -> F64 { numbers.sum() / F64(numbers.size) }

@@ -1,0 +1,44 @@
+fn trial(base: [F64], moved: [F64], outputs: [F64], unit: F64) -> Trial {
+  Trial { block: Block { base, moved }, outputs: outputs.map(output => output * unit) }
+}
+
+const factors: List<Factor> = [
+  Factor { name: "x", axes: [0] },
+  Factor { name: "pair", axes: [1, 2] },
+]
+
+test "the effects match those worked out by hand, in any unit" {
+  unit = (1.0).ldexp(each(0, 900, -900))
+
+  // The elementary effects are 2, -2 and 6 for x, and 8, -4 and 0 for the pair.
+  trials = [
+    trial([0.0, 0.0, 0.75], [0.5, 0.25, 0.0], [1.0, 2.0, 5.0], unit),
+    trial([0.5, 0.0, 0.0], [0.0, 0.5, 0.5], [1.0, 2.0, -1.0], unit),
+    trial([0.5, 0.0, 0.0], [0.75, 0.5, 0.5], [0.0, 1.5, 0.0], unit),
+  ]
+  expect screen(factors, trials, 0.05, 2).effects == [
+    Effect { name: "pair", mu_star: 4.0 * unit, mu: none, sigma: none },
+    Effect { name: "x", mu_star: 10.0 / 3.0 * unit, mu: 2.0 * unit, sigma: 4.0 * unit },
+  ]
+}
+
+test "nothing is screened out without evidence" {
+  expect screen(factors, [], 0.05, 2) == Selection { effects: [], kept: [0, 1], screened_out: [] }
+}
+
+test "weak factors are screened out only while they are weak together" {
+  expect select([], [0.5, 98.0, 0.0, 0.6, 0.9], 0.05, 9).shares() == [[1], [4], [0, 2, 3]]
+}
+
+test "one weak factor keeps its own share" { expect select([], [0.0, 1.0], 0.05, 2).kept == [1, 0] }
+
+test "a tight budget keeps only the strongest" {
+  expect select([], [1.0, 4.0, 2.0, 3.0], 0.05, 3).shares() == [[1], [3], [0, 2]]
+}
+
+test "each factor is in exactly one share" (weights: List<u8>, more_shares: u8) {
+  max_shares = 1 + Int(more_shares)
+  shares = select([], weights.map(weight => F64(weight)), 0.5, max_shares).shares()
+  expect shares.size <= max_shares
+  expect shares.flat_map(share => share).sorted() == List.filled_by(weights.size, factor => factor)
+}
