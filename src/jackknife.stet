@@ -42,6 +42,27 @@ pub fn Estimate.standard_error(self) -> F64 {
   (@without_each.sum(value => (value - mean).powi(2)) * (count - 1.0) / count).sqrt()
 }
 
+// Returns the ends of an interval, given its critical value. Most samples of a skewed statistic
+// miss its long tail and so understate their error, and the interval reaches further on that side.
+// Both that and the allowance for few blocks are terms of the Cornish-Fisher expansion of Student's
+// t.
+pub fn Estimate.interval(self, critical: F64) -> (F64, F64) {
+  error = @standard_error()
+  reach = critical + (critical.powi(3) + critical) / (4.0 * F64(@without_each.size - 1))
+  tilt = if 0.0 < error < F64.infinity() {
+    @skewness(error) * (2.0 * critical.powi(2) + 1.0) / 6.0
+  } else {
+    0.0
+  }
+
+  (@value - error * (reach - min(tilt, 0.0)), @value + error * (reach + max(tilt, 0.0)))
+}
+
+fn Estimate.skewness(self, error: F64) -> F64 {
+  mean = @without_each.sum() / F64(@without_each.size)
+  @without_each.sum(value => ((mean - value) / error).powi(3))
+}
+
 // Returns how many standard errors an interval reaches to each side, such as 1.96 for 0.95.
 pub fn critical_value(confidence: F64) -> F64 {
   var low = 0.0, high = 10.0  // No F64 below 1 needs more.

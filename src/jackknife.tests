@@ -21,3 +21,17 @@ test "a huge row doesn't swamp the rest when it's left out" {
 
 expect critical_value(0.95).is_near(1.959964, 1e-6)
 expect critical_value(0.999).is_near(3.290527, 1e-6)
+
+test "an even sample gets Student's interval" {
+  even: List<[F64; 1]> = List.filled_by(30, at => [F64(at % 2)])
+  mean = estimate(even, means => means[0])
+  (low, high) = mean.interval(critical_value(0.95))
+  expect ((high - 0.5) / mean.standard_error()).is_near(2.045, 0.005)
+  expect (low + high).is_near(1.0, 1e-9)
+}
+
+test "an interval reaches further on the side of the long tail" {
+  sign = each(1.0, -1.0)
+  (low, high) = estimate(rows, means => sign * means[0]).interval(1.96)
+  expect sign * (low + high) / 2.0 > 4.5
+}

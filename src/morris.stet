@@ -37,7 +37,7 @@ pub fn screen(factors: [Factor], trials: [Trial], threshold: F64, max_shares: In
     return select([], List.filled(factors.size, 0.0), threshold, max_shares)
   }
 
-  scale = Scale.fitting(trials.map(trial => trial.outputs))
+  scale = Scale.fitting(trials.map(trial => trial.outputs[..]))
   var effects = List<Effect>(), weights = List<F64>()
   for at, factor in factors {
     elementary = trials.map(trial => {

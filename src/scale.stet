@@ -3,7 +3,7 @@
 
 pub type Scale { exponent: Int }
 
-pub fn Scale.fitting(outputs: [List<F64>]) -> Scale {
+pub fn Scale.fitting(outputs: [[F64]]) -> Scale {
   var largest = 0.0
   for row in outputs {
     for output in row { largest = max(largest, output.abs()) }

@@ -1,0 +1,125 @@
+// Divides the output's variance by Sobol's method.
+//
+// A block's outputs are those of its base point, of that point with each share's inputs moved, and
+// last of the point with everything moved. Papers call them f(A), f(AB_i) and f(B).
+
+import ./jackknife { Estimate }
+import ./scale { Scale }
+
+// With fewer blocks, a standard error is itself too uncertain to give an interval.
+const min_blocks = 30
+
+const normal_kurtosis = 3.0
+
+// A fraction of the output's variance, with its confidence interval.
+pub data Interval { estimate: F64, low: F64, high: F64 } where 0.0 <= low <= estimate <= high <= 1.0
+
+pub data Indices { own: Interval, interactions: Interval, total: Interval }
+
+pub type EstimateError = too_few_blocks(complete: Int) | no_variation
+
+EstimateError is Shown {
+  fn text(self) -> Text {
+    match self {
+      :too_few_blocks(complete) =>
+        "failed runs left {complete} of the {min_blocks} blocks that shares need"
+      :no_variation =>
+        "every block's base run gave the same output, so there's no variance to divide"
+    }
+  }
+}
+
+// Returns the indices of each share, in the order that the blocks have them.
+pub fn divide(blocks: [List<F64>], confidence: F64) -> List<Indices> fails EstimateError {
+  if blocks.size < min_blocks { fail :too_few_blocks(blocks.size) }
+  base = blocks.map(outputs => outputs[0])
+  if base.all(output => output == base[0]) { fail :no_variation }
+
+  all_moved = blocks.map(outputs => outputs[outputs.size - 1])
+  critical = jackknife.critical_value(confidence)
+  unseen = unseen_effect(base, confidence)
+  List.filled_by(blocks[0].size - 2, share => {
+    share_moved = blocks.map(outputs => outputs[share + 1])
+    own = own_effect(standardize([base, share_moved, all_moved]))
+    total = total_effect(standardize([base, share_moved]))
+    with_intervals(own, total, critical, unseen)
+  })
+}
+
+// The covariance of f(B) with f(AB) - f(A), over the variance (Saltelli and others, 2010).
+fn own_effect(columns: [List<F64>]) -> Estimate {
+  rows = List.filled_by(columns[0].size, at => {
+    (a, ab, b) = (columns[0][at], columns[1][at], columns[2][at])
+    [b * (ab - a), b, ab - a, (a + ab + b) / 3.0, (a * a + ab * ab + b * b) / 3.0]
+  })
+
+  jackknife.estimate(rows, means => {
+    [product, b, change, output, square] = means
+    (product - b * change) / (square - output * output)
+  })
+}
+
+// Half the mean square of f(AB) - f(A), over the variance (Jansen, 1999). The variance comes from
+// the same runs (Janon and others, 2014), or one wild f(B) would make every input look negligible.
+fn total_effect(columns: [List<F64>]) -> Estimate {
+  rows = List.filled_by(columns[0].size, at => {
+    (a, ab) = (columns[0][at], columns[1][at])
+    [(ab - a).powi(2) / 2.0, (a + ab) / 2.0, (a * a + ab * ab) / 2.0]
+  })
+
+  jackknife.estimate(rows, means => {
+    [half_square_change, output, square] = means
+    half_square_change / (square - output * output)
+  })
+}
+
+// Scales the columns and centers them on the first one's median, so that neither the output's unit
+// nor a large offset costs any precision.
+fn standardize(columns: [[F64]]) -> List<List<F64>> {
+  scale = Scale.fitting(columns)
+  center = scale.apply(columns[0].sorted()[columns[0].size / 2])
+  columns.map(column => column.map(output => scale.apply(output) - center))
+}
+
+// Returns the total effect that an input could have in a corner of the ranges that no block
+// visited. Without it, an input that never moved the output would be certain to have none, however
+// few the blocks. It's the "rule of three" for an event that hasn't been seen. When a few blocks
+// hold most of the variance, the blocks count for fewer.
+fn unseen_effect(base: [F64], confidence: F64) -> F64 {
+  outputs = standardize([base])[0]
+  blocks = F64(outputs.size)
+  mean = outputs.sum() / blocks
+  squares = outputs.map(output => (output - mean).powi(2))
+  kurtosis = blocks * squares.sum(square => square * square) / squares.sum().powi(2)
+  effective_blocks = blocks * min(1.0, normal_kurtosis / kurtosis)
+  (2.0 / (1.0 - confidence)).ln() / effective_blocks
+}
+
+// Sampling error can put an estimate where no true share can be, so each is moved to the nearest
+// value at which 0 <= own <= total <= 1.
+fn with_intervals(own: Estimate, total: Estimate, critical: F64, unseen: F64) -> Indices {
+  total_share = total.value.clamp(0.0, 1.0)
+  own_share = own.value.clamp(0.0, total_share)
+  Indices {
+    own: Interval.around(own_share, own.interval(critical)),
+    interactions: Interval.around(total_share - own_share, total.minus(own).interval(critical)),
+    total: Interval.around(total_share, total_ends(total, critical, unseen)),
+  }
+}
+
+// A verdict rests on a total's upper end. A total is a mean of squares, whose error looks smallest
+// just when it came out too low, so that end is also tried on a log scale.
+fn total_ends(total: Estimate, critical: F64, unseen: F64) -> (F64, F64) {
+  (low, high) = total.interval(critical)
+  ratio = if total.value > 0.0 {
+    (critical * total.standard_error() / total.value).exp()
+  } else {
+    1.0
+  }
+
+  (low, max(high, max(total.value * ratio, total.value + unseen)))
+}
+
+fn Interval.around(estimate: F64, ends: (F64, F64)) -> Interval {
+  Interval { estimate, low: ends.0.clamp(0.0, estimate), high: ends.1.clamp(estimate, 1.0) }
+}
