@@ -1,9 +1,118 @@
 // Finds which of a model's uncertain inputs matter, by Morris screening and Sobol variance shares.
+//
+// A Study plans runs, and its caller evaluates them and records their outcomes. The screening runs
+// come first. When those are in, the study plans the runs that measure the shares.
 
 pub module
 
-import ./src/space
+import ./src/budget
+import ./src/ledger
+import ./src/morris { Selection }
+import ./src/sampling
+import ./src/space { Space }
+import ./src/stage { Stage }
 
 pub type Input = space.Input
 pub type Group = space.Group
+pub type Randomness = sampling.Randomness
+pub type Method = stage.Method
+pub type Outcome = ledger.Outcome
+
 pub type InputError = space.InputError
+pub type RandomnessError = sampling.RandomnessError
+pub type RunError = ledger.RunError
+
+pub data Setup {
+  inputs: List<Input>,
+  groups: List<Group> = [],
+  // This is the most runs that the study may ask for, in both stages together.
+  budget: Int,
+  randomness: Randomness,
+  // A total effect is negligible when it's surely below this fraction of the output's variance.
+  threshold: F64 = 0.05,
+  // This is how often each interval should hold the true share.
+  confidence: F64 = 0.95,
+}
+
+pub type SetupError =
+  | budget_too_small(needed: Int)
+  | budget_too_large
+  | bad_threshold
+  | bad_confidence
+
+SetupError is Shown {
+  fn text(self) -> Text {
+    match self {
+      :budget_too_small(needed) => "these inputs need a budget of at least {needed} runs"
+      :budget_too_large => "the budget is more runs than a list can count, which is 2^56"
+      :bad_threshold => "the threshold must be above 0 and below 1"
+      :bad_confidence => "the confidence must be above 0 and below 1"
+    }
+  }
+}
+
+// One evaluation of the model. Its values are in the order of the setup's inputs.
+pub data Run { id: Int, method: Method, values: List<F64> }
+
+pub type Study {
+  setup: Setup,
+  space: Space,
+  screening: Stage,
+  // This is planned as soon as screening is done.
+  measuring: Measuring? = none,
+}
+
+type Measuring { selection: Selection, stage: Stage }
+
+pub fn Study.new(take setup: Setup) -> Study fails SetupError | InputError | RandomnessError {
+  if not (0.0 < setup.threshold < 1.0) { fail SetupError.bad_threshold }
+  if not (0.0 < setup.confidence < 1.0) { fail SetupError.bad_confidence }
+  inputs = Space.new(setup.inputs, setup.groups)
+
+  factors = inputs.factors.size
+  needed = budget.smallest(factors)
+  if setup.budget < needed { fail SetupError.budget_too_small(needed) }
+  runs = Size.of(setup.budget) else fail SetupError.budget_too_large
+  setup.randomness.check_supply(budget.most_blocks(runs, factors), inputs.axis_count)
+
+  screening = stage.screening(inputs, budget.screening(runs, factors))
+  Study { setup, space: inputs, screening }
+}
+
+// Returns the planned runs that still need an outcome, in order of id. To hand them out in batches,
+// pass a `limit`, and one more than the last id that you handed out as `from`.
+pub fn Study.pending(self, from: Int = 0, limit: Size = 1 << 56) -> List<Run> {
+  current = @current_stage()
+  current.ledger.pending(from, limit).map(id => @run(current, id))
+}
+
+// Records how a run ended. Outcomes may come in any order, and the same one may come twice.
+pub fn Study.record(edit self, id: Int, outcome: Outcome) fails RunError {
+  if edit @measuring is some(measuring) and measuring.stage.ledger.layout.has(id) {
+    return measuring.stage.ledger.record(id, outcome)
+  }
+
+  @screening.ledger.record(id, outcome)
+  if @measuring is none and @screening.ledger.is_done() { @measuring = @plan_measuring() }
+}
+
+// Returns true once no more outcomes are needed.
+pub fn Study.is_done(self) -> Bool { @current_stage().ledger.is_done() }
+
+fn Study.current_stage(self) -> read Stage {
+  if @measuring is some(measuring) { measuring.stage } else { @screening }
+}
+
+fn Study.run(self, its_stage: Stage, id: Int) -> Run {
+  values = @space.values_at(its_stage.positions(id, @setup.randomness))
+  Run { id, method: its_stage.method, values }
+}
+
+fn Study.plan_measuring(self) -> Measuring {
+  earlier = @screening.ledger.layout
+  max_shares = budget.affordable_shares(@setup.budget, earlier.end())
+  trials = @screening.trials(@setup.randomness)
+  selection = morris.screen(@space.factors, trials, @setup.threshold, max_shares)
+  layout = budget.measuring(@setup.budget, earlier.end(), selection.shares().size)
+  Measuring { stage: stage.measuring(@space, selection, layout, earlier.blocks), selection }
+}

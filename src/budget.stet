@@ -57,3 +57,9 @@ pub fn measuring(budget: Size, spent: Size, shares: Count) -> Layout {
   block_size = shares + 2
   Layout { first_run: spent, block_size, blocks: (budget - spent) / block_size }
 }
+
+// Returns the most blocks that the two stages can have, which is when screening keeps least.
+pub fn most_blocks(budget: Size, factors: Count) -> Int {
+  first = screening(budget, factors)
+  first.blocks + measuring(budget, first.end(), min(factors, 2)).blocks
+}

@@ -71,7 +71,8 @@ pub fn Ledger.complete_blocks(self) -> List<List<F64>> {
   List.filled_by(@layout.blocks, block => block).filter_map(block => @outputs_of(block))
 }
 
-fn Ledger.outputs_of(self, block: Int) -> List<F64>? {
+// Returns none unless every run of the block gave a value.
+pub fn Ledger.outputs_of(self, block: Int) -> List<F64>? {
   start = @layout.start_of(block)
   var outputs = List<F64>()
   for slot in 0..@layout.block_size {

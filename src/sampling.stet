@@ -32,7 +32,7 @@ pub fn Randomness.check_supply(self, blocks: Size, axes: Size) fails RandomnessE
 }
 
 // Returns a block whose two points are independent, as Sobol's method needs.
-pub fn Randomness.measuring_block(self, index: Size, axes: Size) -> Block {
+internal fn Randomness.measuring_block(self, index: Size, axes: Size) -> Block {
   match self {
     :seed(seed) => {
       var rng = random.stream(seed, index)
@@ -47,7 +47,7 @@ pub fn Randomness.measuring_block(self, index: Size, axes: Size) -> Block {
 }
 
 // Returns a block whose moved point is a long step from its base, on every axis.
-pub fn Randomness.screening_block(self, index: Size, axes: Size) -> Block {
+internal fn Randomness.screening_block(self, index: Size, axes: Size) -> Block {
   Block { base, moved } = @measuring_block(index, axes)
   Block { base, moved: List.filled_by(axes, axis => step_from(base[axis], moved[axis])) }
 }
