@@ -8,19 +8,31 @@ pub module
 import ./src/budget
 import ./src/ledger
 import ./src/morris { Selection }
+import ./src/report
 import ./src/sampling
+import ./src/shares
+import ./src/sobol
 import ./src/space { Space }
 import ./src/stage { Stage }
 
 pub type Input = space.Input
 pub type Group = space.Group
 pub type Randomness = sampling.Randomness
+pub type Run = stage.Run
 pub type Method = stage.Method
 pub type Outcome = ledger.Outcome
+
+pub type Report = report.Report
+pub type Failure = report.Failure
+pub type Share = shares.Share
+pub type Verdict = shares.Verdict
+pub type Interval = sobol.Interval
+pub type Effect = morris.Effect
 
 pub type InputError = space.InputError
 pub type RandomnessError = sampling.RandomnessError
 pub type RunError = ledger.RunError
+pub type EstimateError = sobol.EstimateError
 
 pub data Setup {
   inputs: List<Input>,
@@ -51,8 +63,12 @@ SetupError is Shown {
   }
 }
 
-// One evaluation of the model. Its values are in the order of the setup's inputs.
-pub data Run { id: Int, method: Method, values: List<F64> }
+// A report was asked for while runs were still pending.
+pub data Unfinished {}
+
+Unfinished is Shown {
+  fn text(self) -> Text { "some runs still need an outcome" }
+}
 
 pub type Study {
   setup: Setup,
@@ -99,6 +115,37 @@ pub fn Study.record(edit self, id: Int, outcome: Outcome) fails RunError {
 // Returns true once no more outcomes are needed.
 pub fn Study.is_done(self) -> Bool { @current_stage().ledger.is_done() }
 
+// Returns the runs that have failed so far, in order of id. It works even if there's no report.
+pub fn Study.failures(self) -> List<Failure> {
+  var failures = @failures_in(@screening)
+  if @measuring is some(measuring) { failures.append(@failures_in(measuring.stage)) }
+  failures
+}
+
+// Returns the ranked shares, once the study is done.
+pub fn Study.report(self) -> Report fails Unfinished | EstimateError {
+  measuring = @measuring else fail Unfinished {}
+  if not @is_done() { fail Unfinished {} }
+
+  selection = measuring.selection
+  blocks = measuring.stage.ledger.complete_blocks()
+  indices = sobol.divide(blocks, @setup.confidence)
+  ranked = @kept_shares(selection, indices).sorted_by(share => -share.total.estimate)
+  screened_out = @screened_share(selection, indices)
+  var all = copy ranked
+  if screened_out is some(share) { all.push(share) }
+
+  Report {
+    shares: ranked,
+    screened_out,
+    safe_to_fix: shares.safe_to_fix(all, @setup.threshold),
+    screening: selection.effects,
+    failures: @failures(),
+    blocks_planned: measuring.stage.ledger.layout.blocks,
+    blocks_used: blocks.size,
+  }
+}
+
 fn Study.current_stage(self) -> read Stage {
   if @measuring is some(measuring) { measuring.stage } else { @screening }
 }
@@ -115,4 +162,25 @@ fn Study.plan_measuring(self) -> Measuring {
   selection = morris.screen(@space.factors, trials, @setup.threshold, max_shares)
   layout = budget.measuring(@setup.budget, earlier.end(), selection.shares().size)
   Measuring { stage: stage.measuring(@space, selection, layout, earlier.blocks), selection }
+}
+
+fn Study.failures_in(self, its_stage: Stage) -> List<Failure> {
+  layout = its_stage.ledger.layout
+  its_stage.ledger.failures().map(((id, reason)) => {
+    block_start = layout.start_of(layout.block_of(id))
+    Failure { run: @run(its_stage, id), reason, block_start, block_size: layout.block_size }
+  })
+}
+
+fn Study.kept_shares(self, selection: Selection, indices: [sobol.Indices]) -> List<Share> {
+  List.filled_by(selection.kept.size, at => {
+    factor = @space.factors[selection.kept[at]]
+    shares.judge(factor.name, factor.inputs, indices[at], @setup.threshold)
+  })
+}
+
+fn Study.screened_share(self, selection: Selection, indices: [sobol.Indices]) -> Share? {
+  if selection.screened_out.is_empty() { return none }
+  inputs = selection.screened_out.flat_map(at => @space.factors[at].inputs)
+  shares.judge("(screened out)", inputs, indices[selection.kept.size], @setup.threshold)
 }

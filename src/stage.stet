@@ -8,6 +8,9 @@ import ./space { Space }
 
 pub type Method = morris | sobol
 
+// One evaluation of the model. Its values are in the order of the setup's inputs.
+pub data Run { id: Int, method: Method, values: List<F64> }
+
 pub type Stage {
   pub readonly method: Method,
   pub ledger: Ledger,
