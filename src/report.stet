@@ -1,7 +1,9 @@
 // What a finished study found.
 
+import unicode
 import ./morris { Effect }
 import ./shares { Share }
+import ./sobol { Interval }
 import ./stage { Run }
 
 // A failed run. None of the `block_size` runs from the id `block_start` on was used.
@@ -21,3 +23,36 @@ pub data Report {
   blocks_planned: Int,
   blocks_used: Int,
 }
+
+// A report prints as a table for people to read.
+Report is Shown {
+  fn text(self) -> Text {
+    var rows: List<List<Text>> = [["input", "total %", "own %", "interactions %", "verdict"]]
+    for share in @shares { rows.push(row(share)) }
+    if @screened_out is some(share) { rows.push(row(share)) }
+
+    var lines: List<Text> = [unicode.format_table(rows, [])]
+    if @screened_out is some(share) { lines.push("Screened out: {share.inputs.join(", ")}") }
+    lines.push(
+      "Safe to hold fixed: {if @safe_to_fix.is_empty() { "none" } else { @safe_to_fix.join(", ") }}"
+    )
+    lines.push("The shares rest on {@blocks_used} of {@blocks_planned} blocks.")
+    if @failures.first() is some(first) {
+      lines.push(
+        "{@failures.size.with_noun("run", "runs")} failed, starting with run {first.run.id}: {first.reason}"
+      )
+    }
+
+    lines.join("\n")
+  }
+}
+
+fn row(share: Share) -> List<Text> {
+  [share.name, cell(share.total), cell(share.own), cell(share.interactions), share.verdict.name]
+}
+
+fn cell(part: Interval) -> Text {
+  "{percent(part.estimate).pad_start(4)} ({percent(part.low)}-{percent(part.high)})"
+}
+
+fn percent(fraction: F64) -> Text { (100.0 * fraction).to_fixed(1) }

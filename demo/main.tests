@@ -1,0 +1,18 @@
+// These own and total effects come from Gauss quadrature of their definitions, with no sampling.
+const exact: List<(Text, F64, F64)> = [
+  ("radius", 0.8289, 0.8668),
+  ("heads", 0.0828, 0.1082),
+  ("length", 0.0393, 0.0521),
+  ("conductivity", 0.0095, 0.0127),
+]
+
+test "the borehole's intervals hold its exact shares" {
+  report = study_borehole()
+  expect report.shares.map(share => share.name) == exact.map(row => row.0)
+  for at, share in report.shares {
+    expect share.own.low <= exact[at].1 <= share.own.high
+    expect share.total.low <= exact[at].2 <= share.total.high
+  }
+
+  expect report.safe_to_fix == ["reach", "upper transmissivity", "lower transmissivity"]
+}
