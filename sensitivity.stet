@@ -77,10 +77,14 @@ pub type Study {
   // This is planned as soon as screening is done.
   measuring: Measuring? = none,
 }
+  claim @screening.ledger.layout.fits_in(@setup.budget)
+  claim if @measuring is some(second) { second.stage.ledger.layout.fits_in(@setup.budget) }
 
 type Measuring { selection: Selection, stage: Stage }
 
 pub fn Study.new(take setup: Setup) -> Study fails SetupError | InputError | RandomnessError {
+  claim if succeeds { identical(result.setup, old setup) }
+
   if not (0.0 < setup.threshold < 1.0) { fail SetupError.bad_threshold }
   if not (0.0 < setup.confidence < 1.0) { fail SetupError.bad_confidence }
   inputs = Space.new(setup.inputs, setup.groups)
@@ -98,12 +102,17 @@ pub fn Study.new(take setup: Setup) -> Study fails SetupError | InputError | Ran
 // Returns the planned runs that still need an outcome, in order of id. To hand them out in batches,
 // pass a `limit`, and one more than the last id that you handed out as `from`.
 pub fn Study.pending(self, from: Int = 0, limit: Size = 1 << 56) -> List<Run> {
+  // There are only as many of these ids as the budget has runs.
+  claim every run in result { 0 <= run.id < @setup.budget }
+
   current = @current_stage()
   current.ledger.pending(from, limit).map(id => @run(current, id))
 }
 
 // Records how a run ended. Outcomes may come in any order, and the same one may come twice.
 pub fn Study.record(edit self, id: Int, outcome: Outcome) fails RunError {
+  claim identical(@setup, old @setup)
+
   if edit @measuring is some(measuring) and measuring.stage.ledger.layout.has(id) {
     return measuring.stage.ledger.record(id, outcome)
   }

@@ -21,6 +21,10 @@ pub fn Layout.has(self, run: Int) -> Bool { @first_run <= run < @end() }
 
 pub fn Layout.block_of(self, run: Int) -> Int { (run - @first_run) / @block_size }
 
+pub spec fn Layout.fits_in(self, budget: Int) -> Bool {
+  @first_run + @blocks * @block_size <= budget
+}
+
 // Returns the runs that it takes to screen every factor, and then to measure one against the rest.
 pub fn smallest(factors: Count) -> Int {
   min_screening_blocks * (factors + 1) + smallest_measuring(factors)

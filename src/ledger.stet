@@ -25,12 +25,40 @@ pub type Ledger {
   // This is the lowest id that's pending, or the layout's end.
   first_pending: Int,
 }
+  claim @first_pending >= @layout.first_run
+  claim every run in @layout.first_run..@first_pending { not @is_pending(run) }
 
 pub fn Ledger.new(layout: Layout) -> Ledger { Ledger { layout, first_pending: layout.first_run } }
 
 // Keeps a run's outcome. The same one may come again, as it can from a job queue. A different one
 // is refused, since keeping either silently would make the answer depend on their order.
 pub fn Ledger.record(edit self, run: Int, outcome: Outcome) fails RunError {
+  spec is_conflict =
+    (old @outcomes).get(run) is some(earlier) and earlier != outcome.finite_or_failed()
+  spec is_failure = not (outcome is :value(output) and output.is_finite())
+
+  claim fails == (not @layout.has(run) or is_conflict)
+  claim if fails { identical(self, old self) }
+  claim if succeeds {
+    if is_failure {
+      @outcomes.get(run) is some(:failed(_))
+    } else {
+      identical(@outcomes.get(run), some(outcome))
+    }
+  }
+
+  claim every other: Int {
+    other == run or identical(@outcomes.get(other), (old @outcomes).get(other))
+  }
+
+  // A failure drops its own block, and no other.
+  claim if succeeds {
+    every block: Int {
+      @dropped.has(block)
+        == ((old @dropped).has(block) or (is_failure and block == @layout.block_of(run)))
+    }
+  }
+
   if not @layout.has(run) { fail :unknown_run(run) }
   kept = outcome.finite_or_failed()
   if @outcomes.get(run) is some(earlier) and earlier != kept { fail :conflicting_outcome(run) }
@@ -57,6 +85,8 @@ fn Ledger.is_pending(self, run: Int) -> Bool {
 
 // Returns the first ids, from `from` on, whose outcomes are still needed.
 pub fn Ledger.pending(self, from: Int, limit: Size) -> List<Int> {
+  claim every run in result { @layout.has(run) and not @outcomes.has(run) }
+
   var runs = List<Int>()
   for run in max(from, @first_pending)..@layout.end() {
     if runs.size == limit { break }
@@ -73,6 +103,16 @@ pub fn Ledger.complete_blocks(self) -> List<List<F64>> {
 
 // Returns none unless every run of the block gave a value.
 pub fn Ledger.outputs_of(self, block: Int) -> List<F64>? {
+  spec first = @layout.first_run + block * @layout.block_size
+
+  claim (result is not none)
+    == every run in first..first + @layout.block_size { @outcomes.get(run) is some(:value(_)) }
+  claim if result is some(found) {
+    found.size == @layout.block_size and every slot, output in found {
+      @outcomes.get(first + slot) is some(:value(recorded)) and identical(recorded, output)
+    }
+  }
+
   start = @layout.start_of(block)
   var outputs = List<F64>()
   for slot in 0..@layout.block_size {

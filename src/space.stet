@@ -70,6 +70,9 @@ pub fn Space.new(inputs: [Input], groups: [Group]) -> Space fails InputError {
 pub fn Space.values_at(self, positions: [F64]) -> List<F64> {
   require positions.size == @axis_count
 
+  claim result.size == @inputs.size
+  claim every at, value in result { @inputs[at].low <= value <= @inputs[at].high }
+
   List.filled_by(@inputs.size, at => @inputs[at].value_at(positions[@axis_of_input[at]]))
 }
 
@@ -77,6 +80,8 @@ fn Input.has_range(self) -> Bool { @low.is_finite() and @high.is_finite() and @l
 
 fn Input.value_at(self, position: F64) -> F64 {
   require @has_range(), 0.0 <= position <= 1.0
+
+  claim @low <= result <= @high
 
   // `high - low` could overflow. The clamp only undoes rounding.
   (@low * (1.0 - position) + @high * position).clamp(@low, @high)
