@@ -133,6 +133,25 @@ pub fn Study.failures(self) -> List<Failure> {
 
 // Returns the ranked shares, once the study is done.
 pub fn Study.report(self) -> Report fails Unfinished | EstimateError {
+  spec threshold = @setup.threshold
+
+  claim if succeeds {
+    every share in result.shares {
+      (share.verdict is :negligible) == (share.total.high < threshold)
+    }
+  }
+
+  claim if succeeds and result.screened_out is some(rest) {
+    (rest.verdict is :negligible) == (rest.total.high < threshold)
+  }
+
+  claim if succeeds {
+    every name in result.safe_to_fix {
+      result.shares.any(share => share.clears(name, threshold))
+        or (result.screened_out is some(rest) and rest.clears(name, threshold))
+    }
+  }
+
   measuring = @measuring else fail Unfinished {}
   if not @is_done() { fail Unfinished {} }
 

@@ -19,7 +19,11 @@ pub fn Layout.start_of(self, block: Int) -> Int { @first_run + block * @block_si
 
 pub fn Layout.has(self, run: Int) -> Bool { @first_run <= run < @end() }
 
-pub fn Layout.block_of(self, run: Int) -> Int { (run - @first_run) / @block_size }
+pub fn Layout.block_of(self, run: Int) -> Int {
+  claim if run >= @first_run { 0 <= run - (@first_run + result * @block_size) < @block_size }
+
+  (run - @first_run) / @block_size
+}
 
 pub spec fn Layout.fits_in(self, budget: Int) -> Bool {
   @first_run + @blocks * @block_size <= budget

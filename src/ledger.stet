@@ -98,6 +98,10 @@ pub fn Ledger.pending(self, from: Int, limit: Size) -> List<Int> {
 
 // Returns the outputs of each block whose runs all gave a value.
 pub fn Ledger.complete_blocks(self) -> List<List<F64>> {
+  claim every outputs in result {
+    any block in 0..@layout.blocks { identical(@outputs_of(block), some(outputs)) }
+  }
+
   List.filled_by(@layout.blocks, block => block).filter_map(block => @outputs_of(block))
 }
 
@@ -125,6 +129,10 @@ pub fn Ledger.outputs_of(self, block: Int) -> List<F64>? {
 
 // Returns the id and the reason of each failed run.
 pub fn Ledger.failures(self) -> List<(Int, Text)> {
+  claim every run, outcome in @outcomes {
+    if outcome is :failed(reason) { result.has((run, reason)) }
+  }
+
   var failures = List<(Int, Text)>()
   for run, outcome in @outcomes {
     if outcome is :failed(reason) { failures.push((run, reason)) }

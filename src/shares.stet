@@ -40,13 +40,26 @@ fn verdict(total: Interval, threshold: F64) -> Verdict {
 // That effect is at most the sum of their shares' totals. Those that cost least for each input are
 // taken first.
 pub fn safe_to_fix(shares: [Share], threshold: F64) -> List<Text> {
+  claim every name in result { shares.any(share => share.clears(name, threshold)) }
+
   var inputs = List<Text>(), combined = 0.0
   for share in shares.sorted_by(share => share.total.high / F64(share.inputs.size)) {
+    invariant combined >= 0.0
+    invariant every name in inputs { shares.any(one => one.clears(name, threshold)) }
+
     if combined + share.total.high < threshold {
+      prove share.total.high < threshold
+      prove shares.has(share)
+      prove every name in share.inputs { share.clears(name, threshold) }
       combined += share.total.high
       inputs.extend(share.inputs)
     }
   }
 
   inputs
+}
+
+// Whether this share shows that an input's total effect is below the threshold.
+pub spec fn Share.clears(self, input: Text, threshold: F64) -> Bool {
+  @inputs.has(input) and @total.high < threshold
 }
