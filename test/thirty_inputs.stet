@@ -1,0 +1,65 @@
+// Runs whole studies at full size on Sobol's G function of thirty inputs, whose shares are known.
+import sensitivity { Input, Report, Setup, Study }
+
+// The larger an input's damping, the less it matters.
+const damping: List<F64> = [0.0, 1.0, 3.0, 4.5, 9.0] + List.filled(25, 99.0)
+
+fn g_function(values: [F64]) -> F64 {
+  var product = 1.0
+  for at, value in values {
+    product *= ((4.0 * value - 2.0).abs() + damping[at]) / (1.0 + damping[at])
+  }
+
+  product
+}
+
+// Returns an input's own and total effects.
+fn exact(input: Int) -> (F64, F64) {
+  variances = damping.map(amount => 1.0 / (3.0 * (1.0 + amount).powi(2)))
+  var mean_square = 1.0
+  for variance in variances { mean_square *= 1.0 + variance }
+  own = variances[input] / (mean_square - 1.0)
+  (own, own * mean_square / (1.0 + variances[input]))
+}
+
+fn report_of(budget: Int, seed: Int, threshold: F64) -> Report {
+  inputs = List.filled_by(damping.size, at => Input { name: "x{at}", low: 0.0, high: 1.0 })
+  var study = Study.new(Setup { inputs, budget, randomness: :seed(seed), threshold })
+  while not study.is_done() {
+    for run in study.pending(limit: 1000) { study.record(run.id, :value(g_function(run.values))) }
+  }
+
+  study.report()
+}
+
+fn check_a_million_runs() {
+  report = report_of(1_000_000, 1, 0.05)
+  for at in 0..4 {
+    share = report.shares[at]
+    (own, total) = exact(at)
+    is_close = share.own.estimate.is_near(own, 0.01) and share.total.estimate.is_near(total, 0.01)
+    if share.name != "x{at}" or not is_close { panic("a share is far from its exact value") }
+  }
+
+  if report.safe_to_fix.size != 27 { panic("the 27 weakest inputs should be safe to fix") }
+}
+
+// With the threshold exactly at x2's total effect, one study in forty should call it negligible.
+fn check_false_verdicts() {
+  var cleared = 0
+  for seed in 0..400 {
+    report = report_of(3000, seed, exact(2).1)
+    negligible = report.shares.any(share => share.name == "x2" and share.verdict == :negligible)
+    if negligible or report.safe_to_fix.has("x2") { cleared += 1 }
+  }
+
+  // That's 10 of them, with a standard deviation of 3.
+  if cleared > 19 {
+    panic("an input at the threshold was called negligible too often")
+  }
+}
+
+fn main() {
+  check_a_million_runs()
+  check_false_verdicts()
+}
