@@ -1,8 +1,6 @@
 // Finds how uncertain a statistic is, by leaving out one block at a time. That takes no random
 // numbers and linear time, and it shows when a single block decides the answer.
 
-import arrays
-
 // A statistic of all the blocks, and its value without each one.
 pub type Estimate { pub readonly value: F64, without_each: List<F64> }
 
@@ -80,4 +78,8 @@ fn plus<n>(left: [F64; n], right: [F64; n]) -> [F64; n] {
   sums
 }
 
-fn means<n>(sums: [F64; n], count: Int) -> [F64; n] { arrays.map(sums, sum => sum / F64(count)) }
+fn means<n>(sums: [F64; n], count: Int) -> [F64; n] {
+  var divided = sums
+  for at in 0..n { divided[at] /= F64(count) }
+  divided
+}
