@@ -20,3 +20,21 @@
    is below my threshold. Screening alone never decides that.
 5. My model is never given a value outside an input's range, and a group always moves together.
 6. The shares are right: an interval holds the true share about as often as it says.
+
+## Other rules
+- Screening takes a fifth of the budget, but at least 5 blocks, and always leaves 64 for measuring.
+  A budget that can't cover that is refused, with the number that it would take.
+- Screening removes the weakest inputs while their mean squared effects add up to less than a
+  quarter of the threshold, as a fraction of all of them. It never removes just one input or group.
+- If the budget can't give 64 blocks to all that passed screening, the weakest are screened out too.
+- If fewer than 2 screening blocks survive, only the budget screens inputs out, last listed first.
+- Once a run fails, the rest of its block is no longer asked for, though their outcomes are still
+  accepted. Lost blocks aren't replaced.
+- The same outcome may be recorded twice. A different one for the same run is refused, even if only
+  a failure's reason differs, and so is an outcome for a run that isn't planned yet.
+- There's no report if fewer than 30 measuring blocks survive, or if all their base runs have the
+  same output.
+- Shares are ranked by their total's estimate. Estimates are kept to 0 <= own <= total <= 1, and the
+  interactions are the difference.
+- A range may be a single point. No two inputs or groups share a name, and an input is in at most
+  one group.
