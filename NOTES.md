@@ -1,6 +1,9 @@
 # Notes
 
 ## Open questions
+- **Is it acceptable that rule 6 fails when the sample misses a rare extreme?** Such a sample looks
+  just like one from a model without the extreme, so the only cure is to call nothing negligible.
+  It's taken as a limit of the budget, and README.md gives the figures.
 - **What does it mean for a group to "move together"?** By default, what it means in the literature:
   the members have independent values, are always changed in the same run, and get one share. It
   could also mean that they rise and fall as one, so a group can ask for that with `in_lockstep`.
@@ -34,6 +37,8 @@
   a failure's reason differs, and so is an outcome for a run that isn't planned yet.
 - There's no report if fewer than 30 measuring blocks survive, or if all their base runs have the
   same output.
+- Every interval also allows for variance that no block met, so none is a single point, and all are
+  wider when a few blocks hold most of the variance.
 - Shares are ranked by their total's estimate. Estimates are kept to 0 <= own <= total <= 1, and the
   interactions are the difference.
 - A range may be a single point. No two inputs or groups share a name, and an input is in at most

@@ -30,8 +30,8 @@ fn main() {
 ```text
 input           total %           own %             interactions %    verdict
 margin          82.3 (74.3-90.6)  71.8 (63.9-79.9)  10.5 (4.9-16.4)   matters
-sales           32.3 (28.1-36.7)  16.4 (11.0-22.0)  15.9 (10.7-21.3)  matters
-(screened out)   0.1 (0.1-0.6)     0.1 (0.1-0.7)     0.0 (0.0-0.0)    negligible
+sales           32.3 (28.1-36.8)  16.4 (11.0-22.0)  15.9 (10.7-21.3)  matters
+(screened out)   0.1 (0.1-0.6)     0.1 (0.1-0.9)     0.0 (0.0-0.5)    negligible
 
 Screened out: rent, power
 Safe to hold fixed: rent, power
@@ -71,12 +71,28 @@ in order of id.
 - `safe_to_fix` has only as many negligible inputs as stay below the threshold *together*.
 - Nothing is negligible on little evidence. At 95% confidence, a threshold of 0.05 takes at least 74
   blocks, and 0.01 takes 369. A block has a run for each share, and two more.
-- Intervals are approximate, and each stands alone. On the Ishigami function, the worst 95% interval
-  held the truth in 93% of studies with 64 blocks, and in 94% with 256. No sample can show an
-  extreme event that it never met.
 - If runs fail mostly in one part of the ranges, the shares are biased, so look at the failures.
 
 A million runs of thirty inputs take under a second, apart from your model.
+
+## How far to trust an interval
+Intervals are approximate, and each stands alone. This is how often a model's worst 95% interval
+held the truth, in 1,000 studies with every input from 0 to 1 (test/coverage.stet).
+
+| Output | 1,000 runs | 5,000 runs | 25,000 runs |
+|-|-|-|-|
+| exp(6a + 5b + 4c + d + 0.5e + 0.1f) | 98% | 96% | 94% |
+| 1 / (a + 0.01) + exp(4b) + exp(3c) | **88%** | 95% | |
+| exp(b), plus 100 when a < 0.001 | **19%** | **60%** | 99% |
+
+On the Ishigami function it was 94% with 64 blocks, and 95% with 256.
+
+- **A skewed output gets wide intervals,** since a few runs hold most of its variance. In the first
+  row they are 64, 40 and 18 points wide on average. If the logarithm of your output would answer
+  your question, study that.
+- **No sample can show an extreme that it never met.** In the last row, a has nearly all the
+  variance, yet it's called negligible in 67% of studies with 1,000 runs, 15% with 5,000, and none
+  with 25,000. To meet an event that has one chance in n, allow at least 5n blocks.
 
 ## What's proved
 - Every run that's handed out has an id from 0 up to, and not including, the budget. So there are

@@ -37,7 +37,7 @@ pub fn divide(blocks: [List<F64>], confidence: F64) -> List<Indices> fails Estim
 
   all_moved = blocks.map(outputs => outputs[outputs.size - 1])
   critical = jackknife.critical_value(confidence)
-  unseen = unseen_effect(base, confidence)
+  unseen = unseen_variance(base, confidence)
   List.filled_by(blocks[0].size - 2, share => {
     share_moved = blocks.map(outputs => outputs[share + 1])
     own = own_effect(standardize([base, share_moved, all_moved]))
@@ -81,11 +81,11 @@ fn standardize(columns: [[F64]]) -> List<List<F64>> {
   columns.map(column => column.map(output => scale.apply(output) - center))
 }
 
-// Returns the total effect that an input could have in a corner of the ranges that no block
-// visited. Without it, an input that never moved the output would be certain to have none, however
-// few the blocks. It's the "rule of three" for an event that hasn't been seen. When a few blocks
-// hold most of the variance, the blocks count for fewer.
-fn unseen_effect(base: [F64], confidence: F64) -> F64 {
+// Returns the part of the variance that could be in a corner of the ranges that no block visited.
+// Without it, an input that never moved the output would be certain to have no effect, however few
+// the blocks. It's the "rule of three" for an event that hasn't been seen. When a few blocks hold
+// most of the variance, the blocks count for fewer.
+fn unseen_variance(base: [F64], confidence: F64) -> F64 {
   outputs = standardize([base])[0]
   blocks = F64(outputs.size)
   mean = outputs.sum() / blocks
@@ -100,16 +100,17 @@ fn unseen_effect(base: [F64], confidence: F64) -> F64 {
 fn with_intervals(own: Estimate, total: Estimate, critical: F64, unseen: F64) -> Indices {
   total_share = total.value.clamp(0.0, 1.0)
   own_share = own.value.clamp(0.0, total_share)
+  interaction_ends = total.minus(own).interval(critical)
   Indices {
-    own: Interval.around(own_share, own.interval(critical)),
-    interactions: Interval.around(total_share - own_share, total.minus(own).interval(critical)),
-    total: Interval.around(total_share, total_ends(total, critical, unseen)),
+    own: Interval.around(own_share, own.interval(critical), unseen),
+    interactions: Interval.around(total_share - own_share, interaction_ends, unseen),
+    total: Interval.around(total_share, total_ends(total, critical), unseen),
   }
 }
 
 // A verdict rests on a total's upper end. A total is a mean of squares, whose error looks smallest
 // just when it came out too low, so that end is also tried on a log scale.
-fn total_ends(total: Estimate, critical: F64, unseen: F64) -> (F64, F64) {
+fn total_ends(total: Estimate, critical: F64) -> (F64, F64) {
   (low, high) = total.interval(critical)
   ratio = if total.value > 0.0 {
     (critical * total.standard_error() / total.value).exp()
@@ -117,9 +118,14 @@ fn total_ends(total: Estimate, critical: F64, unseen: F64) -> (F64, F64) {
     1.0
   }
 
-  (low, max(high, max(total.value * ratio, total.value + unseen)))
+  (low, max(high, total.value * ratio))
 }
 
-fn Interval.around(estimate: F64, ends: (F64, F64)) -> Interval {
-  Interval { estimate, low: ends.0.clamp(0.0, estimate), high: ends.1.clamp(estimate, 1.0) }
+// The jackknife's ends only allow for the outputs that were seen. The unseen variance may be all
+// this share's or none of it, so that's a second error on each side, and the two add as squares. It
+// matters most on a skewed output, where a sample that lacks the tail looks like pure interaction.
+fn Interval.around(estimate: F64, ends: (F64, F64), unseen: F64) -> Interval {
+  below = max(estimate - ends.0, 0.0).hypot(estimate * unseen)
+  above = max(ends.1 - estimate, 0.0).hypot(unseen)
+  Interval { estimate, low: max(estimate - below, 0.0), high: min(estimate + above, 1.0) }
 }

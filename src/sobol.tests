@@ -61,6 +61,21 @@ test "an input that never moved the output may still have a small effect" {
   expect unused.estimate == 0.0 and unused.high.is_near(0.0369, 0.0001)
 }
 
+test "a sample that one block dominates is sure of nothing" {
+  // Without the allowance for unseen variance, this would look like pure interaction.
+  var blocks = sample(1, 500, (x, y, z) => x + y + z)
+  blocks[7][0] = 1000.0
+  for found in divide(blocks, 0.95) {
+    parts = [found.own, found.interactions, found.total]
+    expect parts.all(part => part.low == 0.0 and part.high == 1.0)
+  }
+}
+
+test "the most extreme confidence levels still give intervals" {
+  found = divide(sample(1, 30, ishigami), each(1e-300, 1.0 - F64.epsilon() / 2.0))
+  expect found.all(share => share.total.low < share.total.high)
+}
+
 test "an input behind a rare event isn't cleared for lack of sightings" {
   // The event has a chance of 1.7%, and y's total effect is 15%.
   var cleared = 0

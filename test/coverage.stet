@@ -1,0 +1,146 @@
+// Counts how often 95% intervals hold the true shares, in whole studies of skewed models whose
+// shares have a closed form. README.md gives these figures.
+import sensitivity { Input, Interval, Setup, Share, Study }
+
+const studies = 1000
+
+// A function of one input, which goes from 0 to 1.
+type Term = exponential(rate: F64) | below(chance: F64, height: F64) | inverse(offset: F64)
+
+fn Term.at(self, x: F64) -> F64 {
+  match self {
+    :exponential(rate) => (rate * x).exp()
+    :below(chance, height) => if x < chance { height } else { 0.0 }
+    :inverse(offset) => 1.0 / (x + offset)
+  }
+}
+
+// Returns the term's mean, and its mean square.
+fn Term.moments(self) -> (F64, F64) {
+  match self {
+    :exponential(rate) => ((rate.exp() - 1.0) / rate, ((2.0 * rate).exp() - 1.0) / (2.0 * rate))
+    :below(chance, height) => (chance * height, chance * height * height)
+    :inverse(offset) => ((1.0 + 1.0 / offset).ln(), 1.0 / (offset * (1.0 + offset)))
+  }
+}
+
+// The output is the product of a term for each input, or else their sum.
+type Model { name: Text, terms: List<Term>, is_sum: Bool = false }
+
+fn Model.output(self, values: [F64]) -> F64 {
+  if @is_sum {
+    return List.filled_by(values.size, at => @terms[at].at(values[at])).sum()
+  }
+
+  var product = 1.0
+  for at, term in @terms { product *= term.at(values[at]) }
+  product
+}
+
+// Returns the variance that some of the inputs explain by themselves.
+fn Model.explained_by(self, is_included: fn(Int) -> Bool) -> F64 {
+  var of_sum = 0.0, mean_square = 1.0, squared_mean = 1.0
+  for at, term in @terms {
+    (mean, square) = term.moments()
+    if is_included(at) { of_sum += square - mean * mean }
+    mean_square *= if is_included(at) { square } else { mean * mean }
+    squared_mean *= mean * mean
+  }
+
+  if @is_sum { of_sum } else { mean_square - squared_mean }
+}
+
+// Returns each of a share's intervals, with the true value that it should hold.
+fn Model.with_truths(self, share: Share) -> [(Interval, F64); 3] {
+  variance = @explained_by(_ => true)
+  own = @explained_by(at => share.inputs.has("x{at}")) / variance
+  total = 1.0 - @explained_by(at => not share.inputs.has("x{at}")) / variance
+  [(share.own, own), (share.interactions, total - own), (share.total, total)]
+}
+
+// Returns the share that each input is in.
+fn Model.shares(self, budget: Int, seed: Int) -> List<Share> {
+  inputs = List.filled_by(@terms.size, at => Input { name: "x{at}", low: 0.0, high: 1.0 })
+  var study = Study.new(Setup { inputs, budget, randomness: :seed(seed) })
+  while not study.is_done() {
+    for run in study.pending() { study.record(run.id, :value(@output(run.values))) }
+  }
+
+  report = study.report()
+  inputs.map(input => {
+    report.shares.first_where(share => share.name == input.name)
+      else report.screened_out
+      else panic("an input is in no share")
+  })
+}
+
+// Returns false if the worst interval holds the truth in less than `least` of the studies, or if
+// the intervals are wider than `widest` on average, since one from 0 to 1 would never miss.
+fn check(model: Model, budget: Int, least: F64, widest: F64) -> Bool {
+  var held = Map<(Int, Int), Int>(), widths = List<F64>()
+  for seed in 0..studies {
+    for input, share in model.shares(budget, seed) {
+      for part, (interval, truth) in model.with_truths(share) {
+        // The truths have rounding errors of their own.
+        holds = interval.low - 1e-12 <= truth <= interval.high + 1e-12
+        held.get_or_insert((input, part), 0) += if holds { 1 } else { 0 }
+        widths.push(interval.high - interval.low)
+      }
+    }
+  }
+
+  worst = F64(held.values().min() else panic("there were no intervals")) / F64(studies)
+  width = widths.sum() / F64(widths.size)
+  Console.print("{model.name}, {budget} runs: the worst held {worst}, width {width.to_fixed(3)}")
+  worst >= least and width <= widest
+}
+
+// Returns false if the first input is called negligible in more than `most` of the studies.
+fn check_verdicts(model: Model, budget: Int, most: F64) -> Bool {
+  verdicts = List.filled_by(studies, seed => model.shares(budget, seed)[0].verdict)
+  cleared = F64(verdicts.count(verdict => verdict == :negligible)) / F64(studies)
+  Console.print("{model.name}, {budget} runs: x0 was called negligible in {cleared}")
+  cleared <= most
+}
+
+fn exponentials(rates: [F64]) -> List<Term> { rates.map(rate => Term.exponential(rate)) }
+
+fn main() -> u8 {
+  skewed = Model { name: "skewed", terms: exponentials([6.0, 5.0, 4.0, 1.0, 0.5, 0.1]) }
+  milder = Model { name: "milder", terms: exponentials([3.0, 2.5, 2.0, 0.5, 0.25, 0.05]) }
+  wilder = Model { name: "wilder", terms: exponentials([12.0, 10.0, 8.0, 2.0, 1.0, 0.2]) }
+  event = Model {
+    name: "event",
+    terms: [:below(0.1, 1.0), :below(0.85, 1.0), :exponential(0.7), :exponential(0.1)],
+  }
+
+  // The first input of these two has most of the variance, in a part of its range that a small
+  // sample may never visit.
+  tail = Model {
+    name: "tail",
+    terms: [:inverse(0.01), :exponential(4.0), :exponential(3.0)],
+    is_sum: true,
+  }
+
+  spike = Model { name: "spike", terms: [:below(0.001, 100.0), :exponential(1.0)], is_sum: true }
+
+  // In 1,000 studies, chance alone can take 95% down to 93%, which is three standard deviations.
+  passes = [
+    check(skewed, 1000, least: 0.93, widest: 0.7),
+    check(skewed, 5000, least: 0.93, widest: 0.45),
+    check(skewed, 25_000, least: 0.93, widest: 0.2),
+    check(milder, 1000, least: 0.93, widest: 0.4),
+    check(wilder, 5000, least: 0.93, widest: 0.75),
+    check(event, 1000, least: 0.93, widest: 0.32),
+    check(tail, 5000, least: 0.93, widest: 0.14),
+    check(spike, 25_000, least: 0.93, widest: 0.45),
+    check_verdicts(spike, 25_000, most: 0.0),
+    // These samples are often too small to meet the tail, which is the limit that README.md gives.
+    check(tail, 1000, least: 0.87, widest: 0.32),
+    check(spike, 1000, least: 0.18, widest: 0.37),
+    check(spike, 5000, least: 0.58, widest: 0.7),
+    check_verdicts(spike, 1000, most: 0.68),
+    check_verdicts(spike, 5000, most: 0.16),
+  ]
+  if passes.has(false) { 1 } else { 0 }
+}
