@@ -99,6 +99,8 @@ On the Ishigami function it was 94% with 64 blocks, and 95% with 256.
   never more runs than that.
 - A report calls a share negligible exactly when its total's upper end is below the threshold, and
   each input that's safe to fix is in such a share.
+- The inputs that are safe to fix are those of shares whose upper ends add up to less than the
+  threshold.
 - Within a stage, swapping two results leaves the same outcomes and the same dropped blocks.
 - A block counts as complete only if every run in it has a value. A failure drops its own block and
   no other, and is in its stage's list of failures.
@@ -108,7 +110,7 @@ On the Ishigami function it was 94% with 64 blocks, and 95% with 256.
 - That the whole report is the same in any order, lists every failure and uses just the complete
   blocks.
 - That a study finishes and uses nearly all of its budget, and that groups move together.
-- That the inputs to fix stay below the threshold together.
+- That no further share would fit in the list of inputs to fix.
 - All of the statistics: the shares and their intervals are compared with known answers for the
   Ishigami, G and borehole functions.
 

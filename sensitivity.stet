@@ -152,6 +152,10 @@ pub fn Study.report(self) -> Report fails Unfinished | EstimateError {
     }
   }
 
+  claim if succeeds {
+    shares.stay_below_together(result.safe_to_fix, result.all_shares(), threshold)
+  }
+
   measuring = @measuring else fail Unfinished {}
   if not @is_done() { fail Unfinished {} }
 

@@ -24,6 +24,10 @@ pub data Report {
   blocks_used: Int,
 }
 
+pub spec fn Report.all_shares(self) -> [Share] {
+  if @screened_out is some(rest) { @shares + [rest] } else { @shares }
+}
+
 // A report prints as a table for people to read.
 Report is Shown {
   fn text(self) -> Text {

@@ -37,26 +37,56 @@ fn verdict(total: Interval, threshold: F64) -> Verdict {
 }
 
 // Returns inputs whose total effect is below the threshold even when they're all fixed at once.
-// That effect is at most the sum of their shares' totals. Those that cost least for each input are
-// taken first.
 pub fn safe_to_fix(shares: [Share], threshold: F64) -> List<Text> {
-  claim every name in result { shares.any(share => share.clears(name, threshold)) }
+  require threshold > 0.0
 
-  var inputs = List<Text>(), combined = 0.0
-  for share in shares.sorted_by(share => share.total.high / F64(share.inputs.size)) {
-    invariant combined >= 0.0
-    invariant every name in inputs { shares.any(one => one.clears(name, threshold)) }
+  claim every name in result { shares.any(share => share.clears(name, threshold)) }
+  claim stay_below_together(result, shares, threshold)
+
+  cheapest_within(shares, threshold).flat_map(share => share.inputs)
+}
+
+// Returns shares whose upper ends add up to less than the threshold. Those that cost least for each
+// input are taken first.
+fn cheapest_within(shares: [Share], threshold: F64) -> List<Share> {
+  require threshold > 0.0
+
+  claim every share in result { shares.has(share) and share.total.high < threshold }
+  claim result.sum(share => share.total.high) < threshold
+
+  // The list is only empty if it has to be.
+  claim result.is_empty() == every share in shares { share.total.high >= threshold }
+
+  var chosen = List<Share>(), combined = 0.0
+  by_cost = shares.sorted_by(share => share.total.high / F64(share.inputs.size))
+  for at, share in by_cost {
+    invariant if chosen.is_empty() {
+      combined == 0.0 and every i in 0..at { by_cost[i].total.high >= threshold }
+    }
+
+    invariant 0.0 <= combined < threshold
+    invariant identical(combined, chosen.sum(one => one.total.high))
+    invariant every one in chosen { shares.has(one) and one.total.high < threshold }
 
     if combined + share.total.high < threshold {
       prove share.total.high < threshold
       prove shares.has(share)
-      prove every name in share.inputs { share.clears(name, threshold) }
       combined += share.total.high
-      inputs.extend(share.inputs)
+      chosen.push(share)
     }
   }
 
-  inputs
+  chosen
+}
+
+// Whether these are just the inputs of some shares whose upper ends add up to less than the
+// threshold. The total effect of fixing them all is at most the sum of those shares' totals.
+pub spec fn stay_below_together(inputs: [Text], shares: [Share], threshold: F64) -> Bool {
+  any chosen: List<Share> {
+    (every share in chosen { shares.has(share) })
+      and inputs == chosen.flat_map(share => share.inputs)
+      and chosen.sum(share => share.total.high) < threshold
+  }
 }
 
 // Whether this share shows that an input's total effect is below the threshold.
