@@ -161,7 +161,7 @@ pub fn Study.report(self) -> Report fails Unfinished | EstimateError {
 
   selection = measuring.selection
   blocks = measuring.stage.ledger.complete_blocks()
-  indices = sobol.divide(blocks, @setup.confidence)
+  indices = sobol.divide(blocks.map(found => found.outputs), @setup.confidence)
   ranked = @kept_shares(selection, indices).sorted_by(share => -share.total.estimate)
   screened_out = @screened_share(selection, indices)
   var all = copy ranked

@@ -11,6 +11,7 @@ pub type Count = Size where it >= 1
 
 // A stage's runs, which have consecutive ids and come in matched blocks of one size.
 pub data Layout { first_run: Size, block_size: Count, blocks: Size }
+  where first_run + blocks * block_size <= 1 << 56
 
 // Returns the id that follows the stage's last run.
 pub fn Layout.end(self) -> Int { @start_of(@blocks) }

@@ -17,6 +17,9 @@ RunError is Shown {
   }
 }
 
+// The outputs of a block whose runs all gave a value.
+pub data Complete { block: Int, outputs: List<F64> }
+
 pub type Ledger {
   pub readonly layout: Layout,
   pub readonly outcomes: Map<Int, Outcome> = Map(),
@@ -25,7 +28,14 @@ pub type Ledger {
   // This is the lowest id that's pending, or the layout's end.
   first_pending: Int,
 }
-  claim @first_pending >= @layout.first_run
+  claim every run, _ in @outcomes { @layout.has(run) }
+  // A block is dropped just when one of its runs has failed.
+  claim every run, outcome in @outcomes {
+    if outcome is :failed(_) { @dropped.has(@layout.block_of(run)) }
+  }
+  claim every block in @dropped { @has_failure_in(block) }
+  claim @layout.first_run <= @first_pending <= @layout.end()
+  claim @is_done() or @is_pending(@first_pending)
   claim every run in @layout.first_run..@first_pending { not @is_pending(run) }
 
 pub fn Ledger.new(layout: Layout) -> Ledger { Ledger { layout, first_pending: layout.first_run } }
@@ -65,7 +75,15 @@ pub fn Ledger.record(edit self, run: Int, outcome: Outcome) fails RunError {
 
   if kept is :failed(_) { @dropped.add(@layout.block_of(run)) }
   @outcomes[run] = kept
-  while not @is_done() and not @is_pending(@first_pending) { @first_pending += 1 }
+
+  // This can't call `is_pending`, since the type's claims don't hold until it ends.
+  while @first_pending < @layout.end() {
+    if not @outcomes.has(@first_pending) and not @dropped.has(@layout.block_of(@first_pending)) {
+      break
+    }
+
+    @first_pending += 1
+  }
 }
 
 fn Outcome.finite_or_failed(self) -> Outcome {
@@ -96,26 +114,28 @@ pub fn Ledger.pending(self, from: Int, limit: Size) -> List<Int> {
   runs
 }
 
-// Returns the outputs of each block whose runs all gave a value.
-pub fn Ledger.complete_blocks(self) -> List<List<F64>> {
-  claim every outputs in result {
-    any block in 0..@layout.blocks { identical(@outputs_of(block), some(outputs)) }
+// Returns each block whose runs all gave a value, once and in order.
+pub fn Ledger.complete_blocks(self) -> List<Complete> {
+  claim result.map(found => found.block)
+    == range_list(0, @layout.blocks).filter(block => @is_complete(block))
+  claim every found in result { @has_outputs(found.block, found.outputs) }
+
+  var complete = List<Complete>()
+  for block in 0..@layout.blocks {
+    invariant complete.map(found => found.block)
+      == range_list(0, block).filter(one => @is_complete(one))
+    invariant every found in complete { @has_outputs(found.block, found.outputs) }
+
+    if @outputs_of(block) is some(outputs) { complete.push(Complete { block, outputs }) }
   }
 
-  List.filled_by(@layout.blocks, block => block).filter_map(block => @outputs_of(block))
+  complete
 }
 
 // Returns none unless every run of the block gave a value.
-pub fn Ledger.outputs_of(self, block: Int) -> List<F64>? {
-  spec first = @layout.first_run + block * @layout.block_size
-
-  claim (result is not none)
-    == every run in first..first + @layout.block_size { @outcomes.get(run) is some(:value(_)) }
-  claim if result is some(found) {
-    found.size == @layout.block_size and every slot, output in found {
-      @outcomes.get(first + slot) is some(:value(recorded)) and identical(recorded, output)
-    }
-  }
+fn Ledger.outputs_of(self, block: Int) -> List<F64>? {
+  claim (result is not none) == @is_complete(block)
+  claim if result is some(found) { @has_outputs(block, found) }
 
   start = @layout.start_of(block)
   var outputs = List<F64>()
@@ -127,17 +147,47 @@ pub fn Ledger.outputs_of(self, block: Int) -> List<F64>? {
   outputs
 }
 
-// Returns the id and the reason of each failed run.
+// Returns the id and the reason of each failed run, once and in order.
 pub fn Ledger.failures(self) -> List<(Int, Text)> {
   claim every run, outcome in @outcomes {
     if outcome is :failed(reason) { result.has((run, reason)) }
   }
 
+  claim every failure in result {
+    @outcomes.get(failure.0) is some(:failed(reason)) and reason == failure.1
+  }
+
+  claim every at in 1..result.size { result[at - 1].0 < result[at].0 }
+
   var failures = List<(Int, Text)>()
   for run, outcome in @outcomes {
+    invariant every failure in failures { not _rest.has(failure.0) }
+    invariant every j in 0..failures.size {
+      every i in 0..j { failures[i].0 != failures[j].0 }
+    }
+
     if outcome is :failed(reason) { failures.push((run, reason)) }
   }
 
   failures.sort_by(failure => failure.0)
   failures
+}
+
+// Whether every run of the block gave a value.
+pub spec fn Ledger.is_complete(self, block: Int) -> Bool {
+  first = @layout.first_run + block * @layout.block_size
+  every run in first..first + @layout.block_size { @outcomes.get(run) is some(:value(_)) }
+}
+
+pub spec fn Ledger.has_failure_in(self, block: Int) -> Bool {
+  first = @layout.first_run + block * @layout.block_size
+  any run in first..first + @layout.block_size { @outcomes.get(run) is some(:failed(_)) }
+}
+
+// Whether these are the values that the block's runs gave, in order of id.
+pub spec fn Ledger.has_outputs(self, block: Int, outputs: [F64]) -> Bool {
+  first = @layout.first_run + block * @layout.block_size
+  outputs.size == @layout.block_size and every slot, output in outputs {
+    @outcomes.get(first + slot) is some(:value(recorded)) and identical(recorded, output)
+  }
 }

@@ -3,6 +3,10 @@ fn small_ledger() -> Ledger {
   Ledger.new(Layout { first_run: 10, block_size: 2, blocks: 3 })
 }
 
+fn outputs_in(ledger: Ledger) -> List<List<F64>> {
+  ledger.complete_blocks().map(found => found.outputs)
+}
+
 test "outputs are read in the order of their ids" {
   var ledger = small_ledger()
   for run in [15, 10, 12, 14, 11, 13] {
@@ -11,7 +15,7 @@ test "outputs are read in the order of their ids" {
   }
 
   expect ledger.is_done()
-  expect ledger.complete_blocks() == [[10.0, 11.0], [12.0, 13.0], [14.0, 15.0]]
+  expect outputs_in(ledger) == [[10.0, 11.0], [12.0, 13.0], [14.0, 15.0]]
 }
 
 test "a failed run removes its block, whose other runs are no longer asked for" {
@@ -23,7 +27,8 @@ test "a failed run removes its block, whose other runs are no longer asked for" 
   expect ledger.is_done()
 
   ledger.record(13, :value(13.0))  // It was already under way.
-  expect ledger.complete_blocks() == [[10.0, 11.0], [14.0, 15.0]]
+  expect ledger.complete_blocks()
+    == [Complete { block: 0, outputs: [10.0, 11.0] }, Complete { block: 2, outputs: [14.0, 15.0] }]
   expect ledger.failures() == [(12, "diverged")]
 }
 
@@ -61,5 +66,5 @@ test "it agrees with a plain list of results" (arrived: List<RunId>, bad: List<R
   complete = [10, 12, 14].filter(run => good.has(run) and good.has(run + 1))
   expect ledger.failures().map(failure => failure.0) == failed
   expect ledger.pending(0, 9) == pending and ledger.is_done() == pending.is_empty()
-  expect ledger.complete_blocks().map(outputs => outputs[0]) == complete.map(run => F64(run))
+  expect outputs_in(ledger).map(outputs => outputs[0]) == complete.map(run => F64(run))
 }

@@ -50,13 +50,9 @@ pub fn Stage.positions(self, run: Int, randomness: Randomness) -> List<F64> {
 
 // Returns each complete block's points and outputs.
 pub fn Stage.trials(self, randomness: Randomness) -> List<Trial> {
-  var trials = List<Trial>()
-  for block in 0..@ledger.layout.blocks {
-    outputs = @ledger.outputs_of(block) else continue
-    trials.push(Trial { block: @points(block, randomness), outputs })
-  }
-
-  trials
+  @ledger.complete_blocks().map(found => {
+    Trial { block: @points(found.block, randomness), outputs: found.outputs }
+  })
 }
 
 fn Stage.points(self, block: Int, randomness: Randomness) -> Block {
