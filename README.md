@@ -95,8 +95,10 @@ On the Ishigami function it was 94% with 64 blocks, and 95% with 256.
   with 25,000. To meet an event that has one chance in n, allow at least 5n blocks.
 
 ## What's proved
-- Every run that's handed out has an id from 0 up to, and not including, the budget. So there are
-  never more runs than that.
+- Every run that's handed out has an id from 0 up to, and not including, the budget. The stages
+  share no ids, and an id always stands for the same values. So there are never more runs than that.
+- A run isn't handed out twice in one batch, or once it has an outcome. Some run is pending until
+  the study is done.
 - A report calls a share negligible exactly when its total's upper end is below the threshold, and
   each input that's safe to fix is in such a share.
 - The inputs that are safe to fix are those of shares whose upper ends add up to less than the
@@ -104,7 +106,7 @@ On the Ishigami function it was 94% with 64 blocks, and 95% with 256.
 - Within a stage, swapping two results leaves the same outcomes and the same dropped blocks.
 - A block counts as complete only if every run in it has a value. A failure drops its own block and
   no other, and is in its stage's list of failures.
-- The step that turns random positions into values keeps each inside its input's range.
+- Every run that's handed out has a value for each of your inputs, inside that input's range.
 
 ## What's only tested
 - That the whole report is the same in any order, lists every failure and uses just the complete

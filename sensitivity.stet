@@ -6,14 +6,14 @@
 pub module
 
 import ./src/budget
-import ./src/ledger
+import ./src/ledger { Complete }
 import ./src/morris { Selection }
 import ./src/report
 import ./src/sampling
 import ./src/shares
 import ./src/sobol
 import ./src/space { Space }
-import ./src/stage { Stage }
+import ./src/stage { Plan, Stage }
 
 pub type Input = space.Input
 pub type Group = space.Group
@@ -77,8 +77,16 @@ pub type Study {
   // This is planned as soon as screening is done.
   measuring: Measuring? = none,
 }
-  claim @screening.ledger.layout.fits_in(@setup.budget)
-  claim if @measuring is some(second) { second.stage.ledger.layout.fits_in(@setup.budget) }
+  claim identical(@space.inputs, @setup.inputs)
+  claim (@measuring is not none) == @screening.ledger.is_done()
+  // The ids start at 0, the second stage's follow the first's, and they all fit in the budget.
+  claim @screening.plan.layout.first_run == 0 and @screening.plan.layout.fits_in(@setup.budget)
+  claim if @measuring is some(second) {
+    second.stage.plan.layout.first_run == @screening.plan.layout.end()
+      and second.stage.plan.layout.fits_in(@setup.budget)
+  }
+  claim @screening.ledger.layout == @screening.plan.layout
+  claim if @measuring is some(second) { second.stage.ledger.layout == second.stage.plan.layout }
 
 type Measuring { selection: Selection, stage: Stage }
 
@@ -95,7 +103,7 @@ pub fn Study.new(take setup: Setup) -> Study fails SetupError | InputError | Ran
   runs = Size.of(setup.budget) else fail SetupError.budget_too_large
   setup.randomness.check_supply(budget.most_blocks(runs, factors), inputs.axis_count)
 
-  screening = stage.screening(inputs, budget.screening(runs, factors))
+  screening = Stage.new(stage.screening(inputs, budget.screening(runs, factors)))
   Study { setup, space: inputs, screening }
 }
 
@@ -103,22 +111,44 @@ pub fn Study.new(take setup: Setup) -> Study fails SetupError | InputError | Ran
 // pass a `limit`, and one more than the last id that you handed out as `from`.
 pub fn Study.pending(self, from: Int = 0, limit: Size = 1 << 56) -> List<Run> {
   // There are only as many of these ids as the budget has runs.
-  claim every run in result { 0 <= run.id < @setup.budget }
+  claim every run in result { 0 <= run.id < @planned() <= @setup.budget }
+  claim every at in 1..result.size { result[at - 1].id < result[at].id }
 
-  current = @current_stage()
-  current.ledger.pending(from, limit).map(id => @run(current, id))
+  // Each is the run that its id stands for, and has no outcome yet.
+  claim every run in result { identical(run, @run(run.id)) and @outcome(run.id) is none }
+
+  // The model is never given a value outside an input's range.
+  claim every run in result {
+    run.values.size == @setup.inputs.size
+      and every at, input in @setup.inputs { input.low <= run.values[at] <= input.high }
+  }
+
+  // There's something to evaluate until the study is done.
+  claim if from <= 0 and limit > 0 { result.is_empty() == @is_done() }
+
+  @current_stage().ledger.pending(from, limit).map(id => @run(id))
 }
 
 // Records how a run ended. Outcomes may come in any order, and the same one may come twice.
 pub fn Study.record(edit self, id: Int, outcome: Outcome) fails RunError {
   claim identical(@setup, old @setup)
 
+  // An id that has been planned goes on standing for the same run.
+  claim @planned() >= (old self).planned()
+  claim every earlier in 0..(old self).planned() {
+    if (old self).run(earlier) returns run { identical(@run(earlier), run) }
+  }
+
   if edit @measuring is some(measuring) and measuring.stage.ledger.layout.has(id) {
     return measuring.stage.ledger.record(id, outcome)
   }
 
   @screening.ledger.record(id, outcome)
-  if @measuring is none and @screening.ledger.is_done() { @measuring = @plan_measuring() }
+  if @measuring is none and @screening.ledger.is_done() {
+    blocks = @screening.ledger.complete_blocks()
+    (selection, plan) = plan_measuring(@setup, @space, @screening.plan, blocks)
+    @measuring = Measuring { selection, stage: Stage.new(plan) }
+  }
 }
 
 // Returns true once no more outcomes are needed.
@@ -182,25 +212,38 @@ fn Study.current_stage(self) -> read Stage {
   if @measuring is some(measuring) { measuring.stage } else { @screening }
 }
 
-fn Study.run(self, its_stage: Stage, id: Int) -> Run {
-  values = @space.values_at(its_stage.positions(id, @setup.randomness))
-  Run { id, method: its_stage.method, values }
+fn Study.stage_of(self, id: Int) -> read Stage {
+  if @screening.ledger.layout.has(id) { @screening } else { @current_stage() }
 }
 
-fn Study.plan_measuring(self) -> Measuring {
-  earlier = @screening.ledger.layout
-  max_shares = budget.affordable_shares(@setup.budget, earlier.end())
-  trials = @screening.trials(@setup.randomness)
-  selection = morris.screen(@space.factors, trials, @setup.threshold, max_shares)
-  layout = budget.measuring(@setup.budget, earlier.end(), selection.shares().size)
-  Measuring { stage: stage.measuring(@space, selection, layout, earlier.blocks), selection }
+// Returns how many runs have been planned so far. Their ids count from 0.
+spec fn Study.planned(self) -> Int { @current_stage().ledger.layout.end() }
+
+spec fn Study.outcome(self, id: Int) -> Outcome? { @stage_of(id).ledger.outcomes.get(id) }
+
+fn Study.run(self, id: Int) -> Run { @stage_of(id).plan.run(id, @space, @setup.randomness) }
+
+// Plans the second stage from the complete blocks of the first.
+fn plan_measuring(
+  setup: Setup,
+  inputs: Space,
+  first: Plan,
+  blocks: [Complete],
+) -> (Selection, Plan) {
+  spent = first.layout.end()
+  max_shares = budget.affordable_shares(setup.budget, spent)
+  trials = first.trials(blocks, setup.randomness)
+  selection = morris.screen(inputs.factors, trials, setup.threshold, max_shares)
+  layout = budget.measuring(setup.budget, spent, selection.shares().size)
+  plan = stage.measuring(inputs, selection, layout, first.layout.blocks)
+  (selection, plan)
 }
 
 fn Study.failures_in(self, its_stage: Stage) -> List<Failure> {
   layout = its_stage.ledger.layout
   its_stage.ledger.failures().map(((id, reason)) => {
     block_start = layout.start_of(layout.block_of(id))
-    Failure { run: @run(its_stage, id), reason, block_start, block_size: layout.block_size }
+    Failure { run: @run(id), reason, block_start, block_size: layout.block_size }
   })
 }
 

@@ -57,6 +57,7 @@ pub fn Ledger.record(edit self, run: Int, outcome: Outcome) fails RunError {
     }
   }
 
+  claim @layout == old @layout
   claim every other: Int {
     other == run or identical(@outcomes.get(other), (old @outcomes).get(other))
   }
@@ -103,7 +104,12 @@ fn Ledger.is_pending(self, run: Int) -> Bool {
 
 // Returns the first ids, from `from` on, whose outcomes are still needed.
 pub fn Ledger.pending(self, from: Int, limit: Size) -> List<Int> {
-  claim every run in result { @layout.has(run) and not @outcomes.has(run) }
+  claim every run in result { run >= from and @layout.has(run) and @is_pending(run) }
+  claim every at in 1..result.size { result[at - 1] < result[at] }
+  claim result.size <= limit
+  claim every run in @layout.first_run..@layout.end() {
+    if run >= from and @is_pending(run) and result.size < limit { result.has(run) }
+  }
 
   var runs = List<Int>()
   for run in max(from, @first_pending)..@layout.end() {

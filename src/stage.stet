@@ -1,7 +1,7 @@
 // A stage of a study: which points its runs are at, and what has come back for them.
 
 import ./budget { Layout }
-import ./ledger { Ledger }
+import ./ledger { Complete, Ledger }
 import ./morris { Selection, Trial }
 import ./sampling { Block, Randomness }
 import ./space { Space }
@@ -11,9 +11,12 @@ pub type Method = morris | sobol
 // One evaluation of the model. Its values are in the order of the setup's inputs.
 pub data Run { id: Int, method: Method, values: List<F64> }
 
-pub type Stage {
-  pub readonly method: Method,
-  pub ledger: Ledger,
+pub type Stage { pub readonly plan: Plan, pub ledger: Ledger }
+
+// What a stage's runs are. Outcomes never change it.
+pub type Plan {
+  method: Method,
+  pub readonly layout: Layout,
   // Each run of a block moves these axes away from the base point.
   moves: List<List<Int>>,
   axes: Size,
@@ -21,41 +24,36 @@ pub type Stage {
   first_block: Size,
 }
 
-pub fn screening(space: Space, layout: Layout) -> Stage {
+pub fn Stage.new(take plan: Plan) -> Stage { Stage { ledger: Ledger.new(plan.layout), plan } }
+
+pub fn screening(space: Space, layout: Layout) -> Plan {
   var moves = List.filled(1, List<Int>())
   for factor in space.factors { moves.push(factor.axes) }
-  Stage {
-    method: :morris,
-    ledger: Ledger.new(layout),
-    moves,
-    axes: space.axis_count,
-    first_block: 0,
-  }
+  Plan { method: :morris, layout, moves, axes: space.axis_count, first_block: 0 }
 }
 
 // The factors that were screened out aren't held fixed. They move as one more group, whose total
 // effect is a bound on each of theirs, and so shows whether screening missed anything.
-pub fn measuring(space: Space, selection: Selection, layout: Layout, first_block: Size) -> Stage {
+pub fn measuring(space: Space, selection: Selection, layout: Layout, first_block: Size) -> Plan {
   var moves = List.filled(1, List<Int>())
   for share in selection.shares() { moves.push(share.flat_map(at => space.factors[at].axes)) }
   moves.push(List.filled_by(space.axis_count, axis => axis))
-  Stage { method: :sobol, ledger: Ledger.new(layout), moves, axes: space.axis_count, first_block }
+  Plan { method: :sobol, layout, moves, axes: space.axis_count, first_block }
 }
 
-// Returns a run's position on each axis.
-pub fn Stage.positions(self, run: Int, randomness: Randomness) -> List<F64> {
-  block = @ledger.layout.block_of(run)
-  @points(block, randomness).moving(@moves[run - @ledger.layout.start_of(block)])
+// Returns the run that an id stands for.
+pub fn Plan.run(self, id: Int, space: Space, randomness: Randomness) -> Run {
+  block = @layout.block_of(id)
+  positions = @points(block, randomness).moving(@moves[id - @layout.start_of(block)])
+  Run { id, method: @method, values: space.values_at(positions) }
 }
 
-// Returns each complete block's points and outputs.
-pub fn Stage.trials(self, randomness: Randomness) -> List<Trial> {
-  @ledger.complete_blocks().map(found => {
-    Trial { block: @points(found.block, randomness), outputs: found.outputs }
-  })
+// Puts each complete block's points beside its outputs.
+pub fn Plan.trials(self, blocks: [Complete], randomness: Randomness) -> List<Trial> {
+  blocks.map(found => Trial { block: @points(found.block, randomness), outputs: found.outputs })
 }
 
-fn Stage.points(self, block: Int, randomness: Randomness) -> Block {
+fn Plan.points(self, block: Int, randomness: Randomness) -> Block {
   match @method {
     :morris => randomness.screening_block(@first_block + block, @axes)
     :sobol => randomness.measuring_block(@first_block + block, @axes)
