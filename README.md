@@ -104,13 +104,15 @@ On the Ishigami function it was 94% with 64 blocks, and 95% with 256.
 - The inputs that are safe to fix are those of shares whose upper ends add up to less than the
   threshold.
 - Within a stage, swapping two results leaves the same outcomes and the same dropped blocks.
-- A block counts as complete only if every run in it has a value. A failure drops its own block and
-  no other, and is in its stage's list of failures.
+- `record` refuses only an unplanned run or a different outcome. Otherwise it keeps the outcome, and
+  changes no other.
+- A report lists every run that failed, once, with its values, its reason and its block, and lists no
+  other. Its shares are estimated from each measuring block in which no run failed, once, and from
+  no other.
 - Every run that's handed out has a value for each of your inputs, inside that input's range.
 
 ## What's only tested
-- That the whole report is the same in any order, lists every failure and uses just the complete
-  blocks.
+- That the whole report is the same in any order.
 - That a study finishes and uses nearly all of its budget, and that groups move together.
 - That no further share would fit in the list of inputs to fix.
 - All of the statistics: the shares and their intervals are compared with known answers for the

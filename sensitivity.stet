@@ -133,6 +133,19 @@ pub fn Study.pending(self, from: Int = 0, limit: Size = 1 << 56) -> List<Run> {
 pub fn Study.record(edit self, id: Int, outcome: Outcome) fails RunError {
   claim identical(@setup, old @setup)
 
+  // Only an unplanned run or a different outcome is refused, and then nothing changes.
+  spec kept = outcome.as_kept()
+  claim fails
+    == (not (0 <= id < (old self).planned())
+      or ((old self).outcome(id) is some(earlier) and earlier != kept))
+  claim if fails { identical(self, old self) }
+
+  // It keeps this outcome, and leaves all the others alone.
+  claim if succeeds { identical(@outcome(id), some(kept)) }
+  claim every other: Int {
+    other == id or identical(@outcome(other), (old self).outcome(other))
+  }
+
   // An id that has been planned goes on standing for the same run.
   claim @planned() >= (old self).planned()
   claim every earlier in 0..(old self).planned() {
@@ -156,6 +169,8 @@ pub fn Study.is_done(self) -> Bool { @current_stage().ledger.is_done() }
 
 // Returns the runs that have failed so far, in order of id. It works even if there's no report.
 pub fn Study.failures(self) -> List<Failure> {
+  claim @are_its_failures(result)
+
   var failures = @failures_in(@screening)
   if @measuring is some(measuring) { failures.append(@failures_in(measuring.stage)) }
   failures
@@ -184,6 +199,29 @@ pub fn Study.report(self) -> Report fails Unfinished | EstimateError {
 
   claim if succeeds {
     shares.stay_below_together(result.safe_to_fix, result.all_shares(), threshold)
+  }
+
+  // Every failed run is reported, and no other.
+  claim if succeeds { @are_its_failures(result.failures) }
+
+  // The shares come from each block in which no run failed, once, and from no other.
+  claim before sobol.divide(blocks, _) {
+    @measuring is some(second) and second.stage.ledger.are_surviving_outputs(blocks)
+  }
+
+  claim if succeeds {
+    last sobol.divide returned indices and every share in result.all_shares() {
+      any found in indices {
+        identical(
+          (share.own, share.interactions, share.total),
+          (found.own, found.interactions, found.total),
+        )
+      }
+    }
+  }
+
+  claim if succeeds {
+    @measuring is some(second) and result.blocks_used == second.stage.ledger.surviving_blocks().size
   }
 
   measuring = @measuring else fail Unfinished {}
@@ -216,11 +254,6 @@ fn Study.stage_of(self, id: Int) -> read Stage {
   if @screening.ledger.layout.has(id) { @screening } else { @current_stage() }
 }
 
-// Returns how many runs have been planned so far. Their ids count from 0.
-spec fn Study.planned(self) -> Int { @current_stage().ledger.layout.end() }
-
-spec fn Study.outcome(self, id: Int) -> Outcome? { @stage_of(id).ledger.outcomes.get(id) }
-
 fn Study.run(self, id: Int) -> Run { @stage_of(id).plan.run(id, @space, @setup.randomness) }
 
 // Plans the second stage from the complete blocks of the first.
@@ -230,6 +263,8 @@ fn plan_measuring(
   first: Plan,
   blocks: [Complete],
 ) -> (Selection, Plan) {
+  claim result.1.layout.first_run == first.layout.end() and result.1.layout.fits_in(setup.budget)
+
   spent = first.layout.end()
   max_shares = budget.affordable_shares(setup.budget, spent)
   trials = first.trials(blocks, setup.randomness)
@@ -258,4 +293,30 @@ fn Study.screened_share(self, selection: Selection, indices: [sobol.Indices]) ->
   if selection.screened_out.is_empty() { return none }
   inputs = selection.screened_out.flat_map(at => @space.factors[at].inputs)
   shares.judge("(screened out)", inputs, indices[selection.kept.size], @setup.threshold)
+}
+
+// Returns how many runs have been planned so far. Their ids count from 0.
+spec fn Study.planned(self) -> Int { @current_stage().ledger.layout.end() }
+
+spec fn Study.outcome(self, id: Int) -> Outcome? { @stage_of(id).ledger.outcomes.get(id) }
+
+// Whether these are all the runs that failed, once each and in order, with their reasons and
+// blocks.
+spec fn Study.are_its_failures(self, failures: [Failure]) -> Bool {
+  (every failure in failures { @has_failed(failure) })
+    and (every at in 1..failures.size { failures[at - 1].run.id < failures[at].run.id })
+    and every id: Int {
+      if @outcome(id) is some(:failed(_)) {
+        any failure in failures { failure.run.id == id }
+      }
+    }
+}
+
+spec fn Study.has_failed(self, failure: Failure) -> Bool {
+  id = failure.run.id
+  layout = @stage_of(id).plan.layout
+  (@outcome(id) is some(:failed(reason)) and reason == failure.reason)
+    and (@run(id) returns _ and identical(failure.run, @run(id)))
+    and failure.block_size == layout.block_size
+    and failure.block_start == id - (id - layout.first_run) % layout.block_size
 }

@@ -43,8 +43,7 @@ pub fn Ledger.new(layout: Layout) -> Ledger { Ledger { layout, first_pending: la
 // Keeps a run's outcome. The same one may come again, as it can from a job queue. A different one
 // is refused, since keeping either silently would make the answer depend on their order.
 pub fn Ledger.record(edit self, run: Int, outcome: Outcome) fails RunError {
-  spec is_conflict =
-    (old @outcomes).get(run) is some(earlier) and earlier != outcome.finite_or_failed()
+  spec is_conflict = (old @outcomes).get(run) is some(earlier) and earlier != outcome.as_kept()
   spec is_failure = not (outcome is :value(output) and output.is_finite())
 
   claim fails == (not @layout.has(run) or is_conflict)
@@ -71,7 +70,7 @@ pub fn Ledger.record(edit self, run: Int, outcome: Outcome) fails RunError {
   }
 
   if not @layout.has(run) { fail :unknown_run(run) }
-  kept = outcome.finite_or_failed()
+  kept = outcome.as_kept()
   if @outcomes.get(run) is some(earlier) and earlier != kept { fail :conflicting_outcome(run) }
 
   if kept is :failed(_) { @dropped.add(@layout.block_of(run)) }
@@ -87,7 +86,7 @@ pub fn Ledger.record(edit self, run: Int, outcome: Outcome) fails RunError {
   }
 }
 
-fn Outcome.finite_or_failed(self) -> Outcome {
+pub fn Outcome.as_kept(self) -> Outcome {
   if self is :value(output) and not output.is_finite() {
     :failed("the output was {output}")
   } else {
@@ -125,6 +124,9 @@ pub fn Ledger.complete_blocks(self) -> List<Complete> {
   claim result.map(found => found.block)
     == range_list(0, @layout.blocks).filter(block => @is_complete(block))
   claim every found in result { @has_outputs(found.block, found.outputs) }
+
+  // Once it's done, the only blocks that are missing are those with a failed run.
+  claim if @is_done() { result.map(found => found.block) == @surviving_blocks() }
 
   var complete = List<Complete>()
   for block in 0..@layout.blocks {
@@ -196,4 +198,15 @@ pub spec fn Ledger.has_outputs(self, block: Int, outputs: [F64]) -> Bool {
   outputs.size == @layout.block_size and every slot, output in outputs {
     @outcomes.get(first + slot) is some(:value(recorded)) and identical(recorded, output)
   }
+}
+
+pub spec fn Ledger.surviving_blocks(self) -> [Int] {
+  range_list(0, @layout.blocks).filter(block => not @has_failure_in(block))
+}
+
+// Whether these are the outputs of each block in which no run failed, once each and in order.
+pub spec fn Ledger.are_surviving_outputs(self, blocks: [List<F64>]) -> Bool {
+  surviving = @surviving_blocks()
+  blocks.size == surviving.size
+    and every at, outputs in blocks { @has_outputs(surviving[at], outputs) }
 }

@@ -24,7 +24,12 @@ pub type Plan {
   first_block: Size,
 }
 
-pub fn Stage.new(take plan: Plan) -> Stage { Stage { ledger: Ledger.new(plan.layout), plan } }
+pub fn Stage.new(take plan: Plan) -> Stage {
+  claim identical(result.plan, old plan) and result.ledger.layout == result.plan.layout
+  claim result.ledger.outcomes.is_empty()
+
+  Stage { ledger: Ledger.new(plan.layout), plan }
+}
 
 pub fn screening(space: Space, layout: Layout) -> Plan {
   var moves = List.filled(1, List<Int>())
