@@ -29,6 +29,9 @@ pub type Ledger {
   first_pending: Int,
 }
   claim every run, _ in @outcomes { @layout.has(run) }
+  claim every _, outcome in @outcomes {
+    if outcome is :value(output) { output.is_finite() and not identical(output, -0.0) }
+  }
   // A block is dropped just when one of its runs has failed.
   claim every run, outcome in @outcomes {
     if outcome is :failed(_) { @dropped.has(@layout.block_of(run)) }
@@ -52,8 +55,15 @@ pub fn Ledger.record(edit self, run: Int, outcome: Outcome) fails RunError {
     if is_failure {
       @outcomes.get(run) is some(:failed(_))
     } else {
-      identical(@outcomes.get(run), some(outcome))
+      @outcomes.get(run) == some(outcome)
     }
+  }
+
+  claim if succeeds { identical(@outcomes.get(run), some(outcome.as_kept())) }
+
+  // A repeat changes no outcome.
+  claim if (old @outcomes).get(run) is some(earlier) {
+    identical(@outcomes.get(run), some(earlier))
   }
 
   claim @layout == old @layout
@@ -86,11 +96,21 @@ pub fn Ledger.record(edit self, run: Int, outcome: Outcome) fails RunError {
   }
 }
 
+// 0 and -0 are equal, so either is accepted as a repeat of the other. They're kept alike, or the
+// order of the two would leave a trace.
 pub fn Outcome.as_kept(self) -> Outcome {
-  if self is :value(output) and not output.is_finite() {
-    :failed("the output was {output}")
+  claim if self is :value(output) and output.is_finite() {
+    result == self
   } else {
-    self
+    result is :failed(_)
+  }
+
+  claim if self is :failed(_) { result == self }
+
+  match self {
+    :value(output) if not output.is_finite() => :failed("the output was {output}")
+    :value(output) if output == 0.0 => :value(0.0)
+    else => self
   }
 }
 

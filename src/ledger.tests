@@ -50,6 +50,13 @@ test "a repeat is accepted, but not a different outcome or a run from elsewhere"
   expect ledger == before
 }
 
+test "zero is kept the same way, whichever of its signs comes last" {
+  var ledger = small_ledger()
+  for zero in each([0.0, -0.0], [-0.0, 0.0]) { ledger.record(10, :value(zero)) }
+  ledger.record(11, :value(1.0))
+  expect outputs_in(ledger)[0][0].bits() == 0
+}
+
 type RunId = Int where 10 <= it < 16
 
 test "it agrees with a plain list of results" (arrived: List<RunId>, bad: List<RunId>) {
