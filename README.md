@@ -109,6 +109,10 @@ On the Ishigami function it was 94% with 64 blocks, and 95% with 256.
 - A report lists every run that failed, once, with its values, its reason and its block, and lists no
   other. Its shares are estimated from each measuring block in which no run failed, once, and from
   no other.
+- In both stages, the other values in a failed run's block have no effect on the report, whatever
+  they are and whether or not they come.
+- A finished study has a report exactly when at least 30 measuring blocks survive, and their base
+  runs don't all have the same output.
 - Every run that's handed out has a value for each of your inputs, inside that input's range.
 
 ## What's only tested

@@ -5,8 +5,10 @@
 
 pub module
 
+part proofs/study
+
 import ./src/budget
-import ./src/ledger { Complete }
+import ./src/ledger { Complete, Ledger }
 import ./src/morris { Selection }
 import ./src/report
 import ./src/sampling
@@ -87,8 +89,17 @@ pub type Study {
   }
   claim @screening.ledger.layout == @screening.plan.layout
   claim if @measuring is some(second) { second.stage.ledger.layout == second.stage.plan.layout }
+  // The second stage's plan depends on no outcomes but those of the first's complete blocks.
+  claim if @measuring is some(second) { @screening.ledger.are_complete_blocks(second.screened) }
+  claim if @measuring is some(second) {
+    second.screened.size <= 1 << 48
+      and identical(
+        (second.selection, second.stage.plan),
+        plan_measuring(@setup, @space, @screening.plan, second.screened),
+      )
+  }
 
-type Measuring { selection: Selection, stage: Stage }
+type Measuring { selection: Selection, stage: Stage, screened: ProofOnly<List<Complete>> }
 
 pub fn Study.new(take setup: Setup) -> Study fails SetupError | InputError | RandomnessError {
   claim if succeeds { identical(result.setup, old setup) }
@@ -131,7 +142,7 @@ pub fn Study.pending(self, from: Int = 0, limit: Size = 1 << 56) -> List<Run> {
 
 // Records how a run ended. Outcomes may come in any order, and the same one may come twice.
 pub fn Study.record(edit self, id: Int, outcome: Outcome) fails RunError {
-  claim identical(@setup, old @setup)
+  claim @has_start_of(old self)
 
   // Only an unplanned run or a different outcome is refused, and then nothing changes.
   spec kept = outcome.as_kept()
@@ -146,6 +157,8 @@ pub fn Study.record(edit self, id: Int, outcome: Outcome) fails RunError {
     other == id or identical(@outcome(other), (old self).outcome(other))
   }
 
+  claim if (old self).outcome(id) is some(earlier) { identical(@outcome(id), some(earlier)) }
+
   // An id that has been planned goes on standing for the same run.
   claim @planned() >= (old self).planned()
   claim every earlier in 0..(old self).planned() {
@@ -156,11 +169,16 @@ pub fn Study.record(edit self, id: Int, outcome: Outcome) fails RunError {
     return measuring.stage.ledger.record(id, outcome)
   }
 
+  spec was = @screening.ledger
   @screening.ledger.record(id, outcome)
+  proof if @measuring is some(second) {
+    stragglers_complete_nothing(was, @screening.ledger, second.screened)
+  }
+
   if @measuring is none and @screening.ledger.is_done() {
     blocks = @screening.ledger.complete_blocks()
     (selection, plan) = plan_measuring(@setup, @space, @screening.plan, blocks)
-    @measuring = Measuring { selection, stage: Stage.new(plan) }
+    @measuring = Measuring { selection, stage: Stage.new(plan), screened: proof_only(blocks) }
   }
 }
 
@@ -179,6 +197,8 @@ pub fn Study.failures(self) -> List<Failure> {
 // Returns the ranked shares, once the study is done.
 pub fn Study.report(self) -> Report fails Unfinished | EstimateError {
   spec threshold = @setup.threshold
+
+  claim succeeds == @has_report()
 
   claim if succeeds {
     every share in result.shares {
@@ -298,7 +318,14 @@ fn Study.screened_share(self, selection: Selection, indices: [sobol.Indices]) ->
 // Returns how many runs have been planned so far. Their ids count from 0.
 spec fn Study.planned(self) -> Int { @current_stage().ledger.layout.end() }
 
-spec fn Study.outcome(self, id: Int) -> Outcome? { @stage_of(id).ledger.outcomes.get(id) }
+internal spec fn Study.outcome(self, id: Int) -> Outcome? { @stage_of(id).ledger.outcomes.get(id) }
+
+// Whether it's done, and at least 30 measuring blocks survive, whose base runs aren't all alike.
+internal spec fn Study.has_report(self) -> Bool {
+  measuring = @measuring else return false
+  bases = measuring.stage.ledger.surviving_bases()
+  @is_done() and bases.size >= 30 and any base in bases { base != bases[0] }
+}
 
 // Whether these are all the runs that failed, once each and in order, with their reasons and
 // blocks.
@@ -319,4 +346,26 @@ spec fn Study.has_failed(self, failure: Failure) -> Bool {
     and (@run(id) returns _ and identical(failure.run, @run(id)))
     and failure.block_size == layout.block_size
     and failure.block_start == id - (id - layout.first_run) % layout.block_size
+}
+
+// Whether two studies began alike, as copies of one study did.
+internal spec fn Study.has_start_of(self, other: Study) -> Bool {
+  identical((@setup, @space, @screening.plan), (other.setup, other.space, other.screening.plan))
+}
+
+// Whether the same runs failed in two studies, and every run gave the same outcome in both, unless
+// another run of its block failed.
+internal spec fn Study.agrees_with(self, other: Study) -> Bool {
+  every id: Int {
+    identical(@outcome(id), other.outcome(id))
+      or (@is_lost(id)
+        and @outcome(id) is not some(:failed(_))
+        and other.outcome(id) is not some(:failed(_)))
+  }
+}
+
+spec fn Study.is_lost(self, id: Int) -> Bool {
+  results = @stage_of(id).ledger
+  results.layout.has(id)
+    and results.has_failure_in((id - results.layout.first_run) / results.layout.block_size)
 }

@@ -141,9 +141,7 @@ pub fn Ledger.pending(self, from: Int, limit: Size) -> List<Int> {
 
 // Returns each block whose runs all gave a value, once and in order.
 pub fn Ledger.complete_blocks(self) -> List<Complete> {
-  claim result.map(found => found.block)
-    == range_list(0, @layout.blocks).filter(block => @is_complete(block))
-  claim every found in result { @has_outputs(found.block, found.outputs) }
+  claim @are_complete_blocks(result)
 
   // Once it's done, the only blocks that are missing are those with a failed run.
   claim if @is_done() { result.map(found => found.block) == @surviving_blocks() }
@@ -220,8 +218,20 @@ pub spec fn Ledger.has_outputs(self, block: Int, outputs: [F64]) -> Bool {
   }
 }
 
+// Whether these are the blocks whose runs all gave a value, once each and in order.
+pub spec fn Ledger.are_complete_blocks(self, blocks: [Complete]) -> Bool {
+  blocks.map(found => found.block)
+      == range_list(0, @layout.blocks).filter(block => @is_complete(block))
+    and every found in blocks { @has_outputs(found.block, found.outputs) }
+}
+
 pub spec fn Ledger.surviving_blocks(self) -> [Int] {
   range_list(0, @layout.blocks).filter(block => not @has_failure_in(block))
+}
+
+// Returns the outcome of each surviving block's first run.
+pub spec fn Ledger.surviving_bases(self) -> [Outcome?] {
+  @surviving_blocks().map(block => @outcomes.get(@layout.first_run + block * @layout.block_size))
 }
 
 // Whether these are the outputs of each block in which no run failed, once each and in order.

@@ -31,6 +31,9 @@ EstimateError is Shown {
 
 // Returns the indices of each share, in the order that the blocks have them.
 pub fn divide(blocks: [List<F64>], confidence: F64) -> List<Indices> fails EstimateError {
+  claim fails
+    == (blocks.size < min_blocks or every outputs in blocks { outputs[0] == blocks[0][0] })
+
   if blocks.size < min_blocks { fail :too_few_blocks(blocks.size) }
   base = blocks.map(outputs => outputs[0])
   if base.all(output => output == base[0]) { fail :no_variation }
