@@ -103,7 +103,8 @@ On the Ishigami function it was 94% with 64 blocks, and 95% with 256.
   each input that's safe to fix is in such a share.
 - The inputs that are safe to fix are those of shares whose upper ends add up to less than the
   threshold.
-- Within a stage, swapping two results leaves the same outcomes and the same dropped blocks.
+- The same results give the same report, bit for bit, in any order that's accepted and however often
+  each is repeated. If they give no report in one order, they give none in any.
 - `record` refuses only an unplanned run or a different outcome. Otherwise it keeps the outcome, and
   changes no other.
 - A report lists every run that failed, once, with its values, its reason and its block, and lists no
@@ -116,7 +117,6 @@ On the Ishigami function it was 94% with 64 blocks, and 95% with 256.
 - Every run that's handed out has a value for each of your inputs, inside that input's range.
 
 ## What's only tested
-- That the whole report is the same in any order.
 - That a study finishes and uses nearly all of its budget, and that groups move together.
 - That no further share would fit in the list of inputs to fix.
 - All of the statistics: the shares and their intervals are compared with known answers for the
