@@ -199,6 +199,11 @@ pub fn Study.report(self) -> Report fails Unfinished | EstimateError {
   spec threshold = @setup.threshold
 
   claim succeeds == @has_report()
+  claim if succeeds {
+    every at in 1..result.shares.size {
+      result.shares[at - 1].total.estimate >= result.shares[at].total.estimate
+    }
+  }
 
   claim if succeeds {
     every share in result.shares {
@@ -225,8 +230,10 @@ pub fn Study.report(self) -> Report fails Unfinished | EstimateError {
   claim if succeeds { @are_its_failures(result.failures) }
 
   // The shares come from each block in which no run failed, once, and from no other.
-  claim before sobol.divide(blocks, _) {
-    @measuring is some(second) and second.stage.ledger.are_surviving_outputs(blocks)
+  claim before sobol.divide(blocks, confidence) {
+    @measuring is some(second)
+      and second.stage.ledger.are_surviving_outputs(blocks)
+      and identical(confidence, @setup.confidence)
   }
 
   claim if succeeds {

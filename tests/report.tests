@@ -68,6 +68,13 @@ test "inputs that a tight budget leaves out aren't called negligible" {
   expect report.screened_out is some(rest) and rest.inputs.size == 29 and rest.verdict == :matters
 }
 
+test "inputs that are each negligible aren't fixed if they really matter together" {
+  // Each has a thirtieth of the variance, so two are over the threshold.
+  report = report_of(unit_setup(30, 50_000), run => :value(run.values.sum()))
+  expect report.shares.count(share => share.verdict == :negligible) == 30
+  expect report.safe_to_fix.size == 1
+}
+
 test "results in any order, and in batches of any size, give the same report" (
   seed: Int,
   more: u8,
