@@ -23,6 +23,15 @@ test "two of thirty inputs matter, and the rest are safe to fix" {
   expect report.safe_to_fix == List.filled_by(28, at => "x{at + 2}")
 }
 
+test "an interval's width follows the confidence that was asked for" {
+  (confidence, critical) = each((0.8, 1.282), (0.99, 2.576))
+  setup = unit_setup(2, 10_000)
+  usual = report_of(setup, two_matter).shares[0].own
+  asked = report_of(Setup { ..setup, confidence }, two_matter).shares[0].own
+  expect asked.estimate == usual.estimate
+  expect ((asked.high - asked.low) / (usual.high - usual.low)).is_near(critical / 1.96, 0.02)
+}
+
 test "a lone input has all the variance" {
   report = report_of(unit_setup(1, 3000), run => :value(run.values[0]))
   expect report.shares is [only] and only.own.estimate > 0.9
