@@ -255,8 +255,8 @@ pub fn Study.report(self) -> Report fails Unfinished | EstimateError {
   if not @is_done() { fail Unfinished {} }
 
   selection = measuring.selection
-  blocks = measuring.stage.ledger.complete_blocks()
-  indices = sobol.divide(blocks.map(found => found.outputs), @setup.confidence)
+  blocks = ledger.into_outputs(measuring.stage.ledger.complete_blocks())
+  indices = sobol.divide(blocks, @setup.confidence)
   ranked = @kept_shares(selection, indices).sorted_by(share => -share.total.estimate)
   screened_out = @screened_share(selection, indices)
   var all = copy ranked

@@ -158,6 +158,15 @@ pub fn Ledger.complete_blocks(self) -> List<Complete> {
   complete
 }
 
+// This moves the outputs, where `map` would copy them all.
+pub fn into_outputs(take blocks: List<Complete>) -> List<List<F64>> {
+  claim identical(result, (old blocks).map(found => found.outputs))
+
+  var outputs = List<List<F64>>()
+  for found in take blocks { outputs.push(found.outputs) }
+  outputs
+}
+
 // Returns none unless every run of the block gave a value.
 fn Ledger.outputs_of(self, block: Int) -> List<F64>? {
   claim (result is not none) == @is_complete(block)

@@ -3,9 +3,7 @@ fn small_ledger() -> Ledger {
   Ledger.new(Layout { first_run: 10, block_size: 2, blocks: 3 })
 }
 
-fn outputs_in(ledger: Ledger) -> List<List<F64>> {
-  ledger.complete_blocks().map(found => found.outputs)
-}
+fn outputs_in(ledger: Ledger) -> List<List<F64>> { into_outputs(ledger.complete_blocks()) }
 
 test "outputs are read in the order of their ids" {
   var ledger = small_ledger()
