@@ -12,13 +12,10 @@ pub proof fn same_report(a: Study, b: Study) {
     if b.report() returns second { identical(first, second) }
   }
 
-  prove ledgers_agree(a.screening.ledger, b.screening.ledger)
-
   same_progress(a.screening.ledger, b.screening.ledger)
   if a.measuring is some(x) and b.measuring is some(y) {
     same_complete_blocks(a.screening.ledger, b.screening.ledger, x.screened, y.screened)
     prove identical(x.selection, y.selection) and identical(x.stage.plan, y.stage.plan)
-    prove ledgers_agree(x.stage.ledger, y.stage.ledger)
     same_progress(x.stage.ledger, y.stage.ledger)
     same_bases(x.stage.ledger, y.stage.ledger)
     same_complete_blocks(
@@ -51,14 +48,11 @@ proof fn same_bases(a: Ledger, b: Ledger) {
 
   claim identical(a.surviving_bases(), b.surviving_bases())
 
-  prove every block in 0..a.layout.blocks { a.has_failure_in(block) == b.has_failure_in(block) }
-
   filter_same(
     range_list(0, a.layout.blocks),
     block => not a.has_failure_in(block),
     block => not b.has_failure_in(block),
   )
-  prove a.surviving_blocks() == b.surviving_blocks()
   prove every block in a.surviving_blocks() {
     identical(
       a.outcomes.get(a.layout.first_run + block * a.layout.block_size),

@@ -196,7 +196,6 @@ pub fn Ledger.failures(self) -> List<(Int, Text)> {
 
   var failures = List<(Int, Text)>()
   for run, outcome in @outcomes {
-    invariant every failure in failures { not _rest.has(failure.0) }
     invariant every j in 0..failures.size {
       every i in 0..j { failures[i].0 != failures[j].0 }
     }

@@ -70,7 +70,6 @@ fn cheapest_within(shares: [Share], threshold: F64) -> List<Share> {
 
     if combined + share.total.high < threshold {
       prove share.total.high < threshold
-      prove shares.has(share)
       combined += share.total.high
       chosen.push(share)
     }
