@@ -107,6 +107,17 @@ test "results in any order, and in batches of any size, give the same report" (
   expect study.report() == report_of(setup, sometimes_fails)
 }
 
+test "a second failure in a block that's never asked for changes only the list of failures" {
+  setup = unit_setup(4, 500)
+  var study = Study.new(setup)
+  while study.pending(limit: 1) is [run] { study.record(run.id, sometimes_fails(run)) }
+
+  one_by_one = study.report()
+  all_at_once = report_of(setup, sometimes_fails)
+  expect one_by_one.failures.size < all_at_once.failures.size
+  expect one_by_one == Report { ..all_at_once, failures: one_by_one.failures }
+}
+
 test "each failed run is reported, and nothing else in its block has any effect" {
   setup = unit_setup(4, 500)  // Both stages have blocks of five.
   report = report_of(setup, sometimes_fails)
