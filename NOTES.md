@@ -34,7 +34,8 @@
 - Once a run fails, the rest of its block is no longer asked for, though their outcomes are still
   accepted. Lost blocks aren't replaced.
 - The same outcome may be recorded twice. A different one for the same run is refused, even if only
-  a failure's reason differs, and so is an outcome for a run that isn't planned yet.
+  a failure's reason differs, and so is an outcome for a run that isn't planned yet. 0 and -0 are
+  the same outcome.
 - There's no report if fewer than 30 measuring blocks survive, or if all their base runs have the
   same output.
 - Every interval also allows for variance that no block met, so none is a single point, and all are

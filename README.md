@@ -95,31 +95,37 @@ On the Ishigami function it was 94% with 64 blocks, and 95% with 256.
   with 25,000. To meet an event that has one chance in n, allow at least 5n blocks.
 
 ## What's proved
-- Every run that's handed out has an id from 0 up to, and not including, the budget. The stages
-  share no ids, and an id always stands for the same values. So there are never more runs than that.
-- A run isn't handed out twice in one batch, or once it has an outcome. Some run is pending until
-  the study is done.
-- A report calls a share negligible exactly when its total's upper end is below the threshold, and
-  each input that's safe to fix is in such a share.
-- The inputs that are safe to fix are those of shares whose upper ends add up to less than the
-  threshold.
-- The same results give the same report, bit for bit, in any order that's accepted and however often
-  each is repeated. If they give no report in one order, they give none in any.
-- `record` refuses only an unplanned run or a different outcome. Otherwise it keeps the outcome, and
-  changes no other.
-- A report lists every run that failed, once, with its values, its reason and its block, and lists no
-  other. Its shares are estimated from each measuring block in which no run failed, once, and from
-  no other.
-- In both stages, the other values in a failed run's block have no effect on the report, whatever
-  they are and whether or not they come.
-- A finished study has a report exactly when at least 30 measuring blocks survive, and their base
-  runs don't all have the same output.
-- Every run that's handed out has a value for each of your inputs, inside that input's range.
+These hold for every call that returns. That no call panics isn't proved.
+
+- **The budget.** Every run that's handed out has an id from 0 up to, and not including, the budget.
+  The stages share no ids, and an id always stands for the same values. So there are never more runs
+  than that. A run isn't handed out twice in one batch, or once it has an outcome, and some run is
+  pending until the study is done.
+- **The ranges.** Every run that's handed out has a value for each of your inputs, inside its range.
+- **Outcomes.** `record` refuses only an unplanned run or a different outcome. Otherwise it keeps
+  the outcome, and changes no other.
+- **Order.** The same results give the same report, bit for bit, in any order that `record` accepts
+  and however often each is repeated. If they give no report in one such order, they give none in
+  any.
+- **Failed runs.** A report lists every run that failed, once, with its values, its reason and its
+  block, and lists no other. Each stage's estimates start from every block in which no run failed,
+  once, and from no other. The other values in a failed run's block have no effect on the report,
+  whatever they are and whether or not they come.
+- **Getting a report.** A finished study has one exactly when at least 30 measuring blocks survive,
+  and their base runs don't all have the same output. Its shares are ranked by their totals.
+- **The threshold.** A share is called negligible exactly when its total's upper end is below the
+  threshold. The inputs that are safe to fix are those of negligible shares whose upper ends add up
+  to less than the threshold. Whether an upper end is really above the true share is only tested.
 
 ## What's only tested
-- That a study finishes and uses nearly all of its budget, and that groups move together.
+- All of the statistics, from the blocks on. Shares and intervals are compared with known answers
+  for the Ishigami, G and borehole functions, and for the skewed models above.
+- That groups move together, that each input is in exactly one share, and that a share has the right
+  inputs' names. These are tried on generated inputs and groups.
+- That a good setup is accepted, that enough random numbers are asked for, and that a study finishes
+  and uses nearly all of its budget.
 - That no further share would fit in the list of inputs to fix.
-- All of the statistics: the shares and their intervals are compared with known answers for the
-  Ishigami, G and borehole functions.
+- That a second failure in a block changes only the list of failures. Small batches may never ask
+  for that run.
 
 That each interval is in order, and within 0 to 1, is checked at run time.

@@ -157,6 +157,7 @@ pub fn Study.record(edit self, id: Int, outcome: Outcome) fails RunError {
     other == id or identical(@outcome(other), (old self).outcome(other))
   }
 
+  // A repeat changes no outcome.
   claim if (old self).outcome(id) is some(earlier) { identical(@outcome(id), some(earlier)) }
 
   // An id that has been planned goes on standing for the same run.
@@ -199,12 +200,15 @@ pub fn Study.report(self) -> Report fails Unfinished | EstimateError {
   spec threshold = @setup.threshold
 
   claim succeeds == @has_report()
+
+  // The largest total comes first.
   claim if succeeds {
     every at in 1..result.shares.size {
       result.shares[at - 1].total.estimate >= result.shares[at].total.estimate
     }
   }
 
+  // Only a total's upper end makes it negligible, or its inputs safe to fix.
   claim if succeeds {
     every share in result.shares {
       (share.verdict is :negligible) == (share.total.high < threshold)
