@@ -296,6 +296,11 @@ fn plan_measuring(
 ) -> (Selection, Plan) {
   claim result.1.layout.first_run == first.layout.end() and result.1.layout.fits_in(setup.budget)
 
+  // Screening loses none of the blocks.
+  claim before morris.screen(_, trials, _, _) {
+    identical(trials.map(trial => trial.outputs), blocks.map(found => found.outputs))
+  }
+
   spent = first.layout.end()
   max_shares = budget.affordable_shares(setup.budget, spent)
   trials = first.trials(blocks, setup.randomness)
