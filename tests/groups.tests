@@ -65,7 +65,8 @@ test "any groups move together, in every run" (model: Model, seed: Int, extra: u
 }
 
 test "each input is in one share, which is its own part of the variance" (model: Model) {
-  var study = Study.new(setup_of(model, 6000, 1))
+  // With this budget, the tolerances below are at least five standard errors.
+  var study = Study.new(setup_of(model, 20_000, 1))
   _ = run_all(edit study, run => :value(output(model, run)))
   if variance(model) == 0.0 {
     expect study.report() fails :no_variation
