@@ -114,8 +114,8 @@ fn main() -> u8 {
     terms: [:below(0.1, 1.0), :below(0.85, 1.0), :exponential(0.7), :exponential(0.1)],
   }
 
-  // The first input of these two has most of the variance, in a part of its range that a small
-  // sample may never visit.
+  // In these three, the first input's variance is in a part of its range that a small sample may
+  // never visit.
   tail = Model {
     name: "tail",
     terms: [:inverse(0.01), :exponential(4.0), :exponential(3.0)],
@@ -123,6 +123,7 @@ fn main() -> u8 {
   }
 
   spike = Model { name: "spike", terms: [:below(0.001, 100.0), :exponential(1.0)], is_sum: true }
+  bump = Model { name: "bump", terms: [:below(0.001, 5.0), :exponential(1.0)], is_sum: true }
 
   // In 1,000 studies, chance alone can take 95% down to 93%, which is three standard deviations.
   passes = [
@@ -133,14 +134,19 @@ fn main() -> u8 {
     check(wilder, 5000, least: 0.93, widest: 0.75),
     check(event, 1000, least: 0.93, widest: 0.32),
     check(tail, 5000, least: 0.93, widest: 0.14),
+    check(spike, 10_000, least: 0.93, widest: 0.85),
     check(spike, 25_000, least: 0.93, widest: 0.45),
     check_verdicts(spike, 25_000, most: 0.0),
     // These samples are often too small to meet the tail, which is the limit that README.md gives.
     check(tail, 1000, least: 0.87, widest: 0.32),
-    check(spike, 1000, least: 0.18, widest: 0.37),
-    check(spike, 5000, least: 0.58, widest: 0.7),
-    check_verdicts(spike, 1000, most: 0.68),
-    check_verdicts(spike, 5000, most: 0.16),
+    // Only the studies that never meet the spike may be wrong. That's 60% of them with 1,000 runs,
+    // and 7% with 5,000.
+    check(spike, 1000, least: 0.38, widest: 0.37),
+    check(spike, 5000, least: 0.91, widest: 0.7),
+    check(bump, 5000, least: 0.91, widest: 0.25),
+    check_verdicts(spike, 1000, most: 0.61),
+    check_verdicts(spike, 5000, most: 0.08),
+    check_verdicts(bump, 5000, most: 0.08),
   ]
   if passes.has(false) { 1 } else { 0 }
 }

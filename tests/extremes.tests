@@ -17,3 +17,38 @@ test "a study that met a spike doesn't report as if it hadn't" {
   expect not report.safe_to_fix.has("x0")
   expect report.shares.any(share => share.name == "x1" and share.verdict != :matters)
 }
+
+type InputCount = Int where 2 <= it <= 6
+type RunId = Int where 0 <= it < 590
+type Magnitude = Int where 6 <= it <= 308
+
+test "whichever run meets an extreme, every interval holds its true share" (
+  inputs: InputCount,
+  seed: Int,
+  id: RunId,
+  choice: u8,
+  magnitude: Magnitude,
+  is_dip: Bool,
+) {
+  setup = unit_setup(inputs, 600, seed)
+  var rehearsal = Study.new(setup), study = Study.new(setup)
+  cause = Int(choice) % inputs
+  place = run_all(edit rehearsal, run => :value(run.values[0]))[id].values[cause]
+
+  // This is too narrow for a second block to meet, and so high that it has over 99.9% of the
+  // variance.
+  height = (10.0).powi(magnitude) * if is_dip { -1.0 } else { 1.0 }
+  _ = run_all(edit study, run => {
+    :value(if run.values[cause].is_near(place, 1e-10) { height } else { run.values[0] })
+  })
+
+  report = study.report()
+  var shares = copy report.shares
+  if report.screened_out is some(rest) { shares.push(rest) }
+  for share in shares {
+    truth = if share.inputs.has("x{cause}") { 1.0 } else { 0.0 }
+    for (found, exact) in [(share.total, truth), (share.own, truth), (share.interactions, 0.0)] {
+      expect found.low - 0.001 <= exact <= found.high + 0.001
+    }
+  }
+}
