@@ -39,7 +39,8 @@
 - There's no report if fewer than 30 measuring blocks survive, or if all their base runs have the
   same output.
 - Every interval also allows for variance that no block met, so none is a single point, and all are
-  wider when a few blocks hold most of the variance.
+  wider when a few blocks hold most of the variance. They're wider too when any run of a surviving
+  block, in either stage, is over twice as far from the mean as any measuring block's base run.
 - Shares are ranked by their total's estimate. Estimates are kept to 0 <= own <= total <= 1, and the
   interactions are the difference.
 - A range may be a single point. No two inputs or groups share a name, and an input is in at most

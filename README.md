@@ -81,17 +81,19 @@ held the truth, in 1,000 studies with every input from 0 to 1 (test/coverage.ste
 
 | Output | 1,000 runs | 5,000 runs | 25,000 runs |
 |-|-|-|-|
-| exp(6a + 5b + 4c + d + 0.5e + 0.1f) | 98% | 96% | 94% |
+| exp(6a + 5b + 4c + d + 0.5e + 0.1f) | 99% | 97% | 94% |
 | 1 / (a + 0.01) + exp(4b) + exp(3c) | **88%** | 95% | |
-| exp(b), plus 100 when a < 0.001 | **19%** | **60%** | 99% |
+| exp(b), plus 100 when a < 0.001 | **40%** | 93% | 99.9% |
 
 On the Ishigami function it was 94% with 64 blocks, and 95% with 256.
 
 - **A skewed output gets wide intervals,** since a few runs hold most of its variance. In the first
-  row they are 64, 40 and 18 points wide on average. If the logarithm of your output would answer
+  row they are 87, 52 and 19 points wide on average. If the logarithm of your output would answer
   your question, study that.
+- **One extreme output widens every interval,** up to 0 to 100%, whichever stage it's in. So record
+  a run that went wrong as `:failed`, and not as a huge number.
 - **No sample can show an extreme that it never met.** In the last row, a has nearly all the
-  variance, yet it's called negligible in 67% of studies with 1,000 runs, 15% with 5,000, and none
+  variance, yet it's called negligible in 60% of studies with 1,000 runs, 7% with 5,000, and none
   with 25,000. To meet an event that has one chance in n, allow at least 5n blocks.
 
 ## What's proved

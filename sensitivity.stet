@@ -234,9 +234,10 @@ pub fn Study.report(self) -> Report fails Unfinished | EstimateError {
   claim if succeeds { @are_its_failures(result.failures) }
 
   // The shares come from each block in which no run failed, once, and from no other.
-  claim before sobol.divide(blocks, confidence) {
+  claim before sobol.divide(blocks, screened, confidence) {
     @measuring is some(second)
       and second.stage.ledger.are_surviving_outputs(blocks)
+      and @screening.ledger.are_surviving_outputs(screened)
       and identical(confidence, @setup.confidence)
   }
 
@@ -260,7 +261,8 @@ pub fn Study.report(self) -> Report fails Unfinished | EstimateError {
 
   selection = measuring.selection
   blocks = ledger.into_outputs(measuring.stage.ledger.complete_blocks())
-  indices = sobol.divide(blocks, @setup.confidence)
+  screened = ledger.into_outputs(@screening.ledger.complete_blocks())
+  indices = sobol.divide(blocks, screened, @setup.confidence)
   ranked = @kept_shares(selection, indices).sorted_by(share => -share.total.estimate)
   screened_out = @screened_share(selection, indices)
   var all = copy ranked

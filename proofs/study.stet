@@ -16,6 +16,12 @@ pub proof fn same_report(a: Study, b: Study) {
   if a.measuring is some(x) and b.measuring is some(y) {
     same_complete_blocks(a.screening.ledger, b.screening.ledger, x.screened, y.screened)
     prove identical(x.selection, y.selection) and identical(x.stage.plan, y.stage.plan)
+    same_complete_blocks(
+      a.screening.ledger,
+      b.screening.ledger,
+      a.screening.ledger.complete_blocks(),
+      b.screening.ledger.complete_blocks(),
+    )
     same_progress(x.stage.ledger, y.stage.ledger)
     same_bases(x.stage.ledger, y.stage.ledger)
     same_complete_blocks(

@@ -11,6 +11,9 @@ const min_blocks = 30
 
 const normal_kurtosis = 3.0
 
+// A sample is taken to speak for outputs up to this many times as far out as its own furthest.
+const sample_reach = 2.0
+
 // A fraction of the output's variance, with its confidence interval.
 pub data Interval { estimate: F64, low: F64, high: F64 } where 0.0 <= low <= estimate <= high <= 1.0
 
@@ -29,8 +32,13 @@ EstimateError is Shown {
   }
 }
 
-// Returns the indices of each share, in the order that the blocks have them.
-pub fn divide(blocks: [List<F64>], confidence: F64) -> List<Indices> fails EstimateError {
+// The part of the variance that the runs behind each estimate may have missed.
+data Unseen { total: F64, own: F64 }
+
+// Returns the indices of each share, in the order that the blocks have them. The outputs of the
+// `screening` blocks can only widen their intervals.
+pub fn divide(blocks: [List<F64>], screening: [List<F64>], confidence: F64) -> List<Indices>
+    fails EstimateError {
   claim fails
     == (blocks.size < min_blocks or every outputs in blocks { outputs[0] == blocks[0][0] })
 
@@ -40,7 +48,7 @@ pub fn divide(blocks: [List<F64>], confidence: F64) -> List<Indices> fails Estim
 
   all_moved = blocks.map(outputs => outputs[outputs.size - 1])
   critical = jackknife.critical_value(confidence)
-  unseen = unseen_variance(base, confidence)
+  unseen = Unseen.new(base, all_moved, extremes([blocks, screening]), confidence)
   List.filled_by(blocks[0].size - 2, share => {
     share_moved = blocks.map(outputs => outputs[share + 1])
     own = own_effect(standardize([base, share_moved, all_moved]))
@@ -84,30 +92,68 @@ fn standardize(columns: [[F64]]) -> List<List<F64>> {
   columns.map(column => column.map(output => scale.apply(output) - center))
 }
 
+// Returns the lowest and the highest output of any stage.
+fn extremes(stages: [[List<F64>]]) -> [F64; 2] {
+  var lowest = F64.infinity(), highest = -F64.infinity()
+  for blocks in stages {
+    for outputs in blocks {
+      for output in outputs {
+        lowest = min(lowest, output)
+        highest = max(highest, output)
+      }
+    }
+  }
+
+  [lowest, highest]
+}
+
+// A total needs f(A) to have met the extremes, and an own effect needs both f(A) and f(B) to.
+fn Unseen.new(base: [F64], all_moved: [F64], met: [F64; 2], confidence: F64) -> Unseen {
+  // This is the "rule of three". An event that a sample lacks may be due this many times in one.
+  misses = (2.0 / (1.0 - confidence)).ln()
+  total = max(unvisited_variance(base, misses), outlying_variance(base, met, misses))
+  Unseen { total, own: max(total, outlying_variance(all_moved, met, misses)) }
+}
+
 // Returns the part of the variance that could be in a corner of the ranges that no block visited.
 // Without it, an input that never moved the output would be certain to have no effect, however few
-// the blocks. It's the "rule of three" for an event that hasn't been seen. When a few blocks hold
-// most of the variance, the blocks count for fewer.
-fn unseen_variance(base: [F64], confidence: F64) -> F64 {
+// the blocks. When a few blocks hold most of the variance, the blocks count for fewer.
+fn unvisited_variance(base: [F64], misses: F64) -> F64 {
   outputs = standardize([base])[0]
   blocks = F64(outputs.size)
   mean = outputs.sum() / blocks
   squares = outputs.map(output => (output - mean).powi(2))
   kurtosis = blocks * squares.sum(square => square * square) / squares.sum().powi(2)
   effective_blocks = blocks * min(1.0, normal_kurtosis / kurtosis)
-  (2.0 / (1.0 - confidence)).ln() / effective_blocks
+  misses / effective_blocks
+}
+
+// Returns the part of the variance that could be in extremes which the study met, and which are
+// beyond this column's reach.
+fn outlying_variance(column: [F64], met: [F64], misses: F64) -> F64 {
+  columns = standardize([column, met])
+  mean = columns[0].sum() / F64(column.size)
+  beyond = furthest(columns[1], mean) - sample_reach * furthest(columns[0], mean)
+  outlying = max(beyond, 0.0).powi(2)
+  misses * outlying / (outlying + columns[0].sum(output => (output - mean).powi(2)))
+}
+
+fn furthest(outputs: [F64], center: F64) -> F64 {
+  var distance = 0.0
+  for output in outputs { distance = max(distance, (output - center).abs()) }
+  distance
 }
 
 // Sampling error can put an estimate where no true share can be, so each is moved to the nearest
 // value at which 0 <= own <= total <= 1.
-fn with_intervals(own: Estimate, total: Estimate, critical: F64, unseen: F64) -> Indices {
+fn with_intervals(own: Estimate, total: Estimate, critical: F64, unseen: Unseen) -> Indices {
   total_share = total.value.clamp(0.0, 1.0)
   own_share = own.value.clamp(0.0, total_share)
   interaction_ends = total.minus(own).interval(critical)
   Indices {
-    own: Interval.around(own_share, own.interval(critical), unseen),
-    interactions: Interval.around(total_share - own_share, interaction_ends, unseen),
-    total: Interval.around(total_share, total_ends(total, critical), unseen),
+    own: Interval.around(own_share, own.interval(critical), unseen.own),
+    interactions: Interval.around(total_share - own_share, interaction_ends, unseen.own),
+    total: Interval.around(total_share, total_ends(total, critical), unseen.total),
   }
 }
 

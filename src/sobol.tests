@@ -25,7 +25,7 @@ const ishigami_total = [0.5576, 0.4424, 0.2437]
 fn Interval.holds(self, truth: F64) -> Bool { @low <= truth <= @high }
 
 test "it finds the shares of the Ishigami function, with narrow intervals" {
-  for at, found in divide(sample(1, 10_000, ishigami), 0.95) {
+  for at, found in divide(sample(1, 10_000, ishigami), [], 0.95) {
     expect found.own.estimate.is_near(ishigami_own[at], 0.025)
     expect found.total.estimate.is_near(ishigami_total[at], 0.025)
     expect found.interactions.estimate.is_near(ishigami_total[at] - ishigami_own[at], 0.025)
@@ -35,7 +35,7 @@ test "it finds the shares of the Ishigami function, with narrow intervals" {
 
 test "intervals hold the true shares about as often as they say" {
   confidence = each(0.8, 0.95)
-  studies = List.filled_by(400, seed => divide(sample(seed, 64, ishigami), confidence))
+  studies = List.filled_by(400, seed => divide(sample(seed, 64, ishigami), [], confidence))
 
   // Chance alone moves a count by up to three of its standard deviations.
   least = 400.0 * confidence - 3.0 * (400.0 * confidence * (1.0 - confidence)).sqrt()
@@ -49,15 +49,19 @@ test "intervals hold the true shares about as often as they say" {
 
 test "the output's unit and offset don't matter" {
   (unit, offset) = each((1e300, 0.0), (-1e-300, 0.0), (1.0, 1e9))
-  plain = divide(sample(1, 100, ishigami), 0.95)
-  for at, found in divide(sample(1, 100, (x, y, z) => ishigami(x, y, z) * unit + offset), 0.95) {
+  plain = divide(sample(1, 100, ishigami), [], 0.95)
+  for at, found in divide(
+    sample(1, 100, (x, y, z) => ishigami(x, y, z) * unit + offset),
+    [],
+    0.95,
+  ) {
     expect found.own.estimate.is_near(plain[at].own.estimate, 1e-6)
     expect found.total.high.is_near(plain[at].total.high, 1e-6)
   }
 }
 
 test "an input that never moved the output may still have a small effect" {
-  unused = divide(sample(1, 100, (x, _, _) => x), 0.95)[2].total
+  unused = divide(sample(1, 100, (x, _, _) => x), [], 0.95)[2].total
   expect unused.estimate == 0.0 and unused.high.is_near(0.0369, 0.0001)
 }
 
@@ -65,14 +69,14 @@ test "a sample that one block dominates is sure of nothing" {
   // Without the allowance for unseen variance, this would look like pure interaction.
   var blocks = sample(1, 500, (x, y, z) => x + y + z)
   blocks[7][0] = 1000.0
-  for found in divide(blocks, 0.95) {
+  for found in divide(blocks, [], 0.95) {
     parts = [found.own, found.interactions, found.total]
     expect parts.all(part => part.low == 0.0 and part.high == 1.0)
   }
 }
 
 test "the most extreme confidence levels still give intervals" {
-  found = divide(sample(1, 30, ishigami), each(1e-300, 1.0 - F64.epsilon() / 2.0))
+  found = divide(sample(1, 30, ishigami), [], each(1e-300, 1.0 - F64.epsilon() / 2.0))
   expect found.all(share => share.total.low < share.total.high)
 }
 
@@ -81,7 +85,7 @@ test "an input behind a rare event isn't cleared for lack of sightings" {
   var cleared = 0
   for seed in 0..200 {
     blocks = sample(seed, 150, (x, y, _) => if x < 0.02 and y < 0.85 { 1.0 } else { 0.0 })
-    found = divide(blocks, 0.95) catch :no_variation { continue }
+    found = divide(blocks, [], 0.95) catch :no_variation { continue }
     if found[1].total.high < 0.15 { cleared += 1 }
   }
 
@@ -91,12 +95,12 @@ test "an input behind a rare event isn't cleared for lack of sightings" {
 test "one wild output doesn't make a strong input look weak" {
   var blocks = sample(1, 500, (x, y, z) => x + y + z)
   blocks[7][each(0..5)] = each(1e6, -1e160, F64.max_value())
-  expect divide(blocks, 0.95).all(found => found.total.high > 0.3)
+  expect divide(blocks, [], 0.95).all(found => found.total.high > 0.3)
 }
 
 test "there are no shares without enough blocks, or without variance" {
-  expect divide(sample(1, 29, ishigami), 0.95) fails :too_few_blocks(29)
-  expect divide(sample(1, 30, (_, _, _) => 0.1), 0.95) fails :no_variation
+  expect divide(sample(1, 29, ishigami), [], 0.95) fails :too_few_blocks(29)
+  expect divide(sample(1, 30, (_, _, _) => 0.1), [], 0.95) fails :no_variation
 }
 
 test "any finite outputs give shares that add up" (usual: F64, odd: List<(u8, F64)>) {
@@ -105,7 +109,7 @@ test "any finite outputs give shares that add up" (usual: F64, odd: List<(u8, F6
     if output.is_finite() { blocks[place / 3 % 30][place % 3] = output }
   }
 
-  found = divide(blocks, 0.95) catch :no_variation { return }
+  found = divide(blocks, [], 0.95) catch :no_variation { return }
   Indices { own, interactions, total } = found[0]
   expect (own.estimate + interactions.estimate).is_near(total.estimate, 1e-15)
 }

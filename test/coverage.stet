@@ -127,11 +127,11 @@ fn main() -> u8 {
 
   // In 1,000 studies, chance alone can take 95% down to 93%, which is three standard deviations.
   passes = [
-    check(skewed, 1000, least: 0.93, widest: 0.7),
-    check(skewed, 5000, least: 0.93, widest: 0.45),
+    check(skewed, 1000, least: 0.93, widest: 0.89),
+    check(skewed, 5000, least: 0.93, widest: 0.55),
     check(skewed, 25_000, least: 0.93, widest: 0.2),
-    check(milder, 1000, least: 0.93, widest: 0.4),
-    check(wilder, 5000, least: 0.93, widest: 0.75),
+    check(milder, 1000, least: 0.93, widest: 0.44),
+    check(wilder, 5000, least: 0.93, widest: 0.95),
     check(event, 1000, least: 0.93, widest: 0.32),
     check(tail, 5000, least: 0.93, widest: 0.14),
     check(spike, 10_000, least: 0.93, widest: 0.85),
@@ -141,9 +141,9 @@ fn main() -> u8 {
     check(tail, 1000, least: 0.87, widest: 0.32),
     // Only the studies that never meet the spike may be wrong. That's 60% of them with 1,000 runs,
     // and 7% with 5,000.
-    check(spike, 1000, least: 0.38, widest: 0.37),
-    check(spike, 5000, least: 0.91, widest: 0.7),
-    check(bump, 5000, least: 0.91, widest: 0.25),
+    check(spike, 1000, least: 0.38, widest: 0.46),
+    check(spike, 5000, least: 0.91, widest: 0.9),
+    check(bump, 5000, least: 0.91, widest: 0.3),
     check_verdicts(spike, 1000, most: 0.61),
     check_verdicts(spike, 5000, most: 0.08),
     check_verdicts(bump, 5000, most: 0.08),
