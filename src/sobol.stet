@@ -42,6 +42,12 @@ pub fn divide(blocks: [List<F64>], screening: [List<F64>], confidence: F64) -> L
   claim fails
     == (blocks.size < min_blocks or every outputs in blocks { outputs[0] == blocks[0][0] })
 
+  // An output is only called constant if every run gave the same one.
+  claim if fails :no_variation {
+    (every outputs in blocks { outputs.all(output => output == blocks[0][0]) })
+      and every outputs in screening { outputs.all(output => output == blocks[0][0]) }
+  }
+
   if blocks.size < min_blocks { fail :too_few_blocks(blocks.size) }
   base = blocks.map(outputs => outputs[0])
   if base.all(output => output == base[0]) { fail :no_variation }
