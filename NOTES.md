@@ -37,7 +37,8 @@
   a failure's reason differs, and so is an outcome for a run that isn't planned yet. 0 and -0 are
   the same outcome.
 - There's no report if fewer than 30 measuring blocks survive, or if all their base runs have the
-  same output.
+  same output. That's `:no_variation` if every run of every surviving block has it too, in both
+  stages, and otherwise `:rare_variation`.
 - Every interval also allows for variance that no block met, so none is a single point, and all are
   wider when a few blocks hold most of the variance. They're wider too when any run of a surviving
   block, in either stage, is over twice as far from the mean as any measuring block's base run.

@@ -19,15 +19,15 @@ pub data Interval { estimate: F64, low: F64, high: F64 } where 0.0 <= low <= est
 
 pub data Indices { own: Interval, interactions: Interval, total: Interval }
 
-pub type EstimateError = too_few_blocks(complete: Int) | no_variation
+pub type EstimateError = too_few_blocks(complete: Int) | no_variation | rare_variation
 
 EstimateError is Shown {
   fn text(self) -> Text {
     match self {
       :too_few_blocks(complete) =>
         "failed runs left {complete} of the {min_blocks} blocks that shares need"
-      :no_variation =>
-        "every block's base run gave the same output, so there's no variance to divide"
+      :no_variation => "every usable run gave the same output, so there's no variance to divide"
+      :rare_variation => "the output varies, but too rarely to measure with this budget"
     }
   }
 }
@@ -50,7 +50,8 @@ pub fn divide(blocks: [List<F64>], screening: [List<F64>], confidence: F64) -> L
 
   if blocks.size < min_blocks { fail :too_few_blocks(blocks.size) }
   base = blocks.map(outputs => outputs[0])
-  if base.all(output => output == base[0]) { fail :no_variation }
+  if are_all(blocks, base[0]) and are_all(screening, base[0]) { fail :no_variation }
+  if base.all(output => output == base[0]) { fail :rare_variation }
 
   all_moved = blocks.map(outputs => outputs[outputs.size - 1])
   critical = jackknife.critical_value(confidence)
@@ -61,6 +62,10 @@ pub fn divide(blocks: [List<F64>], screening: [List<F64>], confidence: F64) -> L
     total = total_effect(standardize([base, share_moved]))
     with_intervals(own, total, critical, unseen)
   })
+}
+
+fn are_all(blocks: [List<F64>], value: F64) -> Bool {
+  blocks.all(outputs => outputs.all(output => output == value))
 }
 
 // The covariance of f(B) with f(AB) - f(A), over the variance (Saltelli and others, 2010).

@@ -85,7 +85,7 @@ test "an input behind a rare event isn't cleared for lack of sightings" {
   var cleared = 0
   for seed in 0..200 {
     blocks = sample(seed, 150, (x, y, _) => if x < 0.02 and y < 0.85 { 1.0 } else { 0.0 })
-    found = divide(blocks, [], 0.95) catch :no_variation { continue }
+    found = divide(blocks, [], 0.95) catch :no_variation | :rare_variation { continue }
     if found[1].total.high < 0.15 { cleared += 1 }
   }
 
@@ -109,7 +109,7 @@ test "any finite outputs give shares that add up" (usual: F64, odd: List<(u8, F6
     if output.is_finite() { blocks[place / 3 % 30][place % 3] = output }
   }
 
-  found = divide(blocks, [], 0.95) catch :no_variation { return }
+  found = divide(blocks, [], 0.95) catch :no_variation | :rare_variation { return }
   Indices { own, interactions, total } = found[0]
   expect (own.estimate + interactions.estimate).is_near(total.estimate, 1e-15)
 }

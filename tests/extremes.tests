@@ -57,10 +57,5 @@ test "an event that only some runs met isn't taken for a constant output" {
   var study = Study.new(unit_setup(2, 1000, 3))
   runs = run_all(edit study, run => :value(if run.values[0] < 0.001 { 1.0 } else { 0.0 }))
   expect runs.any(run => run.values[0] < 0.001)
-  expect not is_called_constant(study)
-}
-
-fn is_called_constant(study: Study) -> Bool {
-  _ = study.report() catch e { return e is sensitivity.EstimateError(:no_variation) }
-  false
+  expect study.report() fails :rare_variation
 }
