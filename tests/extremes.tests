@@ -59,3 +59,12 @@ test "an event that only some runs met isn't taken for a constant output" {
   expect runs.any(run => run.values[0] < 0.001)
   expect study.report() fails :rare_variation
 }
+
+test "a huge output from one input's run doesn't make another's effect look linear" {
+  var study = Study.new(unit_setup(2, 1000))
+  _ = run_all(edit study, run => {
+    :value(if run.id == 1 { F64.max_value() } else { run.values[1].powi(2) })
+  })
+
+  expect study.report().screening is [_, curved] and curved.sigma is some(sigma) and sigma > 0.2
+}
