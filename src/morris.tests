@@ -22,6 +22,20 @@ test "the effects match those worked out by hand, in any unit" {
   ]
 }
 
+type Exponent = Int where -900 <= it <= 900
+
+test "a factor's effects depend only on the changes that it made" (own: Exponent, other: Exponent) {
+  (unit, wild) = ((1.0).ldexp(own), (1.0).ldexp(other))
+
+  // The elementary effects are 4, -4 and 0 for x, whatever the pair does and wherever x starts.
+  trials = [[0.0, 2.0 * unit, wild], [unit, -unit, -wild], [wild, wild, 0.0]].map(outputs => {
+    trial([0.0, 0.0, 0.0], [0.5, 0.5, 0.5], outputs, 1.0)
+  })
+
+  expected = Effect { name: "x", mu_star: 8.0 / 3.0 * unit, mu: 0.0, sigma: 4.0 * unit }
+  expect screen(factors, trials, 0.05, 2).effects.has(expected)
+}
+
 test "nothing is screened out without evidence" {
   expect screen(factors, [], 0.05, 2) == Selection { effects: [], kept: [0, 1], screened_out: [] }
 }
