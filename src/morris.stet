@@ -11,6 +11,9 @@ import ./space { Factor }
 // rest is room for screening's error, and for the width of their interval when they're measured.
 const screened_part_of_threshold = 0.25
 
+// An elementary effect can be about 8 times the largest output, and so could overflow without this.
+const headroom = 16.0
+
 // A complete block. Its outputs are the base point's, and then one for each factor.
 pub data Trial { block: Block, outputs: List<F64> }
 
@@ -37,18 +40,15 @@ pub fn screen(factors: [Factor], trials: [Trial], threshold: F64, max_shares: In
     return select([], List.filled(factors.size, 0.0), threshold, max_shares)
   }
 
-  scale = Scale.fitting(trials.map(trial => trial.outputs[..]))
+  // The weights share a scale. Each summary has its own, or one huge effect would zero the others.
+  by_factor = List.filled_by(factors.size, at => shrunk_effects(trials, at, factors[at].axes))
+  scale = Scale.fitting(by_factor.map(shrunk => shrunk[..]))
   var effects = List<Effect>(), weights = List<F64>()
-  for at, factor in factors {
-    elementary = trials.map(trial => {
-      change = scale.apply(trial.outputs[at + 1]) - scale.apply(trial.outputs[0])
-      change / trial.block.step(factor.axes)
-    })
-
-    effects.push(summarize(factor, elementary, scale))
+  for at, shrunk in by_factor {
+    effects.push(summarize(factors[at], shrunk))
 
     // Unlike mu*, the mean square is roughly in proportion to the factor's total effect.
-    weights.push(mean(elementary.map(effect => effect * effect)))
+    weights.push(mean(shrunk.map(effect => scale.apply(effect).powi(2))))
   }
 
   effects.sort_by(effect => -effect.mu_star)
@@ -62,7 +62,16 @@ pub fn Selection.shares(self) -> List<List<Int>> {
   shares
 }
 
-fn summarize(factor: Factor, elementary: [F64], scale: Scale) -> Effect {
+// Returns a factor's elementary effect in each trial, divided by `headroom`.
+fn shrunk_effects(trials: [Trial], factor: Int, axes: [Int]) -> List<F64> {
+  trials.map(trial => {
+    (trial.outputs[factor + 1] / headroom - trial.outputs[0] / headroom) / trial.block.step(axes)
+  })
+}
+
+fn summarize(factor: Factor, shrunk: [F64]) -> Effect {
+  scale = Scale.fitting([shrunk])
+  elementary = shrunk.map(effect => scale.apply(effect) * headroom)
   mu_star = scale.undo(mean(elementary.map(effect => effect.abs())))
   if factor.axes.size > 1 {
     return Effect { name: factor.name, mu_star, mu: none, sigma: none }

@@ -36,6 +36,13 @@ test "a factor's effects depend only on the changes that it made" (own: Exponent
   expect screen(factors, trials, 0.05, 2).effects.has(expected)
 }
 
+test "the largest change over the shortest step doesn't overflow" {
+  rise = trial([0.0, 0.0, 0.0], [0.25, 0.25, 0.25], [-1.0, 1.0, -1.0], F64.max_value())
+  flat = Trial { ..rise, outputs: [0.0, 0.0, 0.0] }
+  found = screen(factors, [rise] + List.filled(15, flat), 0.05, 2)
+  expect found.effects[0].mu_star == F64.max_value() / 2.0
+}
+
 test "nothing is screened out without evidence" {
   expect screen(factors, [], 0.05, 2) == Selection { effects: [], kept: [0, 1], screened_out: [] }
 }
