@@ -83,6 +83,11 @@ test "each input is in one share, which is its own part of the variance" (model:
     truth = variance(inside.map(at => model[at])) / variance(model)
     expect share.total.estimate.is_near(truth, 0.12) and share.own.estimate.is_near(truth, 0.15)
   }
+
+  // No further share would fit in the list of inputs to fix.
+  fixed = shares.filter(share => report.safe_to_fix.has(share.inputs[0]))
+  combined = fixed.sum(share => share.total.high)
+  expect shares.all(share => fixed.has(share) or combined + share.total.high >= 0.05)
 }
 
 test "the budget times the number of inputs is enough of the user's numbers" (

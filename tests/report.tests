@@ -133,6 +133,17 @@ test "each failed run is reported, and nothing else in its block has any effect"
   })
 }
 
+test "screening finds a linear model's slopes, whichever of its blocks fail" (failing: List<u8>) {
+  // Screening has runs 0 to 299, so some of its blocks survive.
+  report = report_of(unit_setup(2, 1500), run => {
+    if failing.any(id => id == run.id) { :failed("crashed") } else { two_matter(run) }
+  })
+
+  for at, slope in [2.0, 1.0] {
+    expect report.screening[at].mu is some(mu) and mu.is_near(slope, 1e-9)
+  }
+}
+
 test "if all of screening fails, every input is measured" {
   report = report_of(unit_setup(4, 1000), run => {
     if run.method == :morris { :failed("no license") } else { two_matter(run) }
