@@ -134,6 +134,15 @@ pub fn Study.pending(self, from: Int = 0, limit: Size = 1 << 56) -> List<Run> {
       and every at, input in @setup.inputs { input.low <= run.values[at] <= input.high }
   }
 
+  // A batch keeps to `from` and `limit`, and passes over no run that's needed.
+  claim result.size <= limit and every run in result { run.id >= from }
+  claim every id in max(from, 0)..@planned() {
+    if @outcome(id) is none and not @is_lost(id) {
+      (any run in result { run.id == id })
+        or (result.size == limit and every run in result { run.id < id })
+    }
+  }
+
   // There's something to evaluate until the study is done.
   claim if from <= 0 and limit > 0 { result.is_empty() == @is_done() }
 

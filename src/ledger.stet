@@ -127,7 +127,9 @@ pub fn Ledger.pending(self, from: Int, limit: Size) -> List<Int> {
   claim every at in 1..result.size { result[at - 1] < result[at] }
   claim result.size <= limit
   claim every run in @layout.first_run..@layout.end() {
-    if run >= from and @is_pending(run) and result.size < limit { result.has(run) }
+    if run >= from and @is_pending(run) {
+      result.has(run) or (result.size == limit and every given in result { given < run })
+    }
   }
 
   var runs = List<Int>()
