@@ -1,9 +1,18 @@
 # Notes
 
 ## Open questions
-- **Is it acceptable that rule 6 fails when the sample misses a rare extreme?** Such a sample looks
+- **Is it acceptable that rule 6 fails when every run misses a rare extreme?** Such a sample looks
   just like one from a model without the extreme, so the only cure is to call nothing negligible.
   It's taken as a limit of the budget, and README.md gives the figures.
+- **Should an input that makes runs fail ever be safe to fix?** It can be, since failed blocks are
+  just removed. In exp(10a) / 10,000 + 1.5b, a has half the variance. If runs fail when a > 0.8, it
+  gets 2% and is listed. The alternative is to list nothing once many blocks are lost.
+- **Should a study survive frequent failures?** One failure costs a whole block, as the spec says.
+  With 30 inputs, 5,000 runs and one run in ten failing, about 60% of studies get no report. With one
+  in twenty, 1% do. Smaller blocks would survive, but would spend more of the budget on base runs.
+- **Is the confidence for each interval, or for the whole list to fix?** For each. With 20 inputs
+  that are all exactly at the threshold, one is listed in about 15% of large studies. Covering the
+  list would widen every interval.
 - **What does it mean for a group to "move together"?** By default, what it means in the literature:
   the members have independent values, are always changed in the same run, and get one share. It
   could also mean that they rise and fall as one, so a group can ask for that with `in_lockstep`.
@@ -41,7 +50,8 @@
   stages, and otherwise `:rare_variation`.
 - Every interval also allows for variance that no block met, so none is a single point, and all are
   wider when a few blocks hold most of the variance. They're wider too when any run of a surviving
-  block, in either stage, is over twice as far from the mean as any measuring block's base run.
+  block, in either stage, is over twice as far from the mean as any measuring block's base run. For
+  own effects and interactions, the same goes for those blocks' last runs.
 - Shares are ranked by their total's estimate. Estimates are kept to 0 <= own <= total <= 1, and the
   interactions are the difference.
 - A range may be a single point. No two inputs or groups share a name, and an input is in at most

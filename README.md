@@ -54,7 +54,7 @@ An input's **own** effect is the part of the variance that it explains alone. It
 | Call | What it does |
 |-|-|
 | `Study.new(setup)` | Checks the setup, and plans the screening runs. |
-| `pending(from, limit)` | Returns the runs that still need an outcome. Both arguments are optional, and are for batches. |
+| `pending(from, limit)` | Returns the runs that still need an outcome. Both arguments are optional. For batches, pass one more than the last id that you handed out as `from`, or each call searches again from the oldest run that's still out. |
 | `record(id, outcome)` | Takes `:value(y)` or `:failed(reason)`. NaN and infinity count as failures. |
 | `is_done()` | Says whether all the outcomes that are needed are in. |
 | `report()` | Returns the ranked `shares`, `screened_out`, `safe_to_fix`, the Morris `screening` and the `failures` (src/report.stet). |
@@ -68,10 +68,14 @@ in order of id.
   is at or above it, and is otherwise `undecided`.
 - Inputs that are screened out keep varying, and are measured as one group. If that group isn't
   negligible, screening missed something or the budget was too small.
-- `safe_to_fix` has only as many negligible inputs as stay below the threshold *together*.
+- `safe_to_fix` has only as many negligible inputs as seem to stay below the threshold *together*.
+  Each interval stands alone, so of many inputs near the threshold, one may be listed by chance.
 - Nothing is negligible on little evidence. At 95% confidence, a threshold of 0.05 takes at least 74
   blocks, and 0.01 takes 369. A block has a run for each share, and two more.
-- If runs fail mostly in one part of the ranges, the shares are biased, so look at the failures.
+- The shares say nothing about a part of the ranges where runs fail. Even the input that makes them
+  fail can be called safe to fix, so look at the failures.
+- The same values should always give your model the same output. Its own noise would count as
+  interactions of every input, so fix its seed, or make that an input.
 
 A million runs of thirty inputs take under a second, apart from your model.
 
@@ -103,6 +107,7 @@ These hold for every call that returns. That no call panics isn't proved.
   The stages share no ids, and an id always stands for the same values. So there are never more runs
   than that. A run isn't handed out twice in one batch, or once it has an outcome, and some run is
   pending until the study is done.
+- **Batches.** `pending` keeps to `from` and `limit`, and passes over no run that's still needed.
 - **The ranges.** Every run that's handed out has a value for each of your inputs, inside its range.
 - **Outcomes.** `record` refuses only an unplanned run or a different outcome. Otherwise it keeps
   the outcome, and changes no other.
@@ -111,7 +116,7 @@ These hold for every call that returns. That no call panics isn't proved.
   any.
 - **Failed runs.** A report lists every run that failed, once, with its values, its reason and its
   block, and lists no other. Each stage's estimates start from every block in which no run failed,
-  once, and from no other. The other values in a failed run's block have no effect on the report,
+  once, and from no other. The finite values in a failed run's block have no effect on the report,
   whatever they are and whether or not they come.
 - **Getting a report.** A finished study has one exactly when at least 30 measuring blocks survive,
   and their base runs don't all have the same output. Its shares are ranked by their totals.
@@ -122,6 +127,7 @@ These hold for every call that returns. That no call panics isn't proved.
 ## What's only tested
 - All of the statistics, from the blocks on. Shares and intervals are compared with known answers
   for the Ishigami, G and borehole functions, and for the skewed models above.
+- That screening pairs each block's outputs with that block's own steps.
 - That groups move together, that each input is in exactly one share, and that a share has the right
   inputs' names. These are tried on generated inputs and groups.
 - That a good setup is accepted, that enough random numbers are asked for, and that a study finishes

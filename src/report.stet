@@ -14,7 +14,7 @@ pub data Report {
   shares: List<Share>,
   // All the other inputs, measured as one. None of them has a larger total effect than this.
   screened_out: Share?,
-  // These inputs' total effect is below the threshold even when they're all fixed at once.
+  // The upper ends of these inputs' total effects add up to less than the threshold.
   safe_to_fix: List<Text>,
   // The largest mu* comes first. This is empty if failures left fewer than two screening blocks.
   screening: List<Effect>,

@@ -36,7 +36,7 @@ fn verdict(total: Interval, threshold: F64) -> Verdict {
   }
 }
 
-// Returns inputs whose total effect is below the threshold even when they're all fixed at once.
+// Returns inputs whose total effect seems below the threshold even when they're all fixed at once.
 pub fn safe_to_fix(shares: [Share], threshold: F64) -> List<Text> {
   require threshold > 0.0
 
