@@ -66,6 +66,8 @@ fn cheapest_within(shares: [Share], threshold: F64) -> List<Share> {
 
     invariant 0.0 <= combined < threshold
     invariant identical(combined, chosen.sum(one => one.total.high))
+
+    // Each share that's chosen is negligible by itself, too.
     invariant every one in chosen { shares.has(one) and one.total.high < threshold }
 
     if combined + share.total.high < threshold {
