@@ -8,8 +8,8 @@
   just removed. In exp(10a) / 10,000 + 1.5b, a has half the variance. If runs fail when a > 0.8, it
   gets 2% and is listed. The alternative is to list nothing once many blocks are lost.
 - **Should a study survive frequent failures?** One failure costs a whole block, as the spec says.
-  With 30 inputs, 5,000 runs and one run in ten failing, about 60% of studies get no report. With one
-  in twenty, 1% do. Smaller blocks would survive, but would spend more of the budget on base runs.
+  With 30 inputs, 5,000 runs and one run in ten failing, about 60% of studies get no report. With
+  one in twenty, it's 1%. Smaller blocks would survive, but would spend more on base runs.
 - **Is the confidence for each interval, or for the whole list to fix?** For each. With 20 inputs
   that are all exactly at the threshold, one is listed in about 15% of large studies. Covering the
   list would widen every interval.
