@@ -75,11 +75,13 @@ fn Model.shares(self, budget: Int, seed: Int) -> List<Share> {
 }
 
 // Returns false if the worst interval holds the truth in less than `least` of the studies, or if
-// the intervals are wider than `widest` on average, since one from 0 to 1 would never miss.
-fn check(model: Model, budget: Int, least: F64, widest: F64) -> Bool {
-  var held = Map<(Int, Int), Int>(), widths = List<F64>()
+// the intervals are wider than `widest` on average, since one from 0 to 1 would never miss. It
+// also does if the first input is called negligible in more than `most_cleared` of the studies.
+fn check(model: Model, budget: Int, least: F64, widest: F64, most_cleared: F64 = 1.0) -> Bool {
+  var held = Map<(Int, Int), Int>(), widths = List<F64>(), negligible = 0
   for seed in 0..studies {
     for input, share in model.shares(budget, seed) {
+      if input == 0 and share.verdict == :negligible { negligible += 1 }
       for part, (interval, truth) in model.with_truths(share) {
         // The truths have rounding errors of their own.
         holds = interval.low - 1e-12 <= truth <= interval.high + 1e-12
@@ -92,15 +94,9 @@ fn check(model: Model, budget: Int, least: F64, widest: F64) -> Bool {
   worst = F64(held.values().min() else panic("there were no intervals")) / F64(studies)
   width = widths.sum() / F64(widths.size)
   Console.print("{model.name}, {budget} runs: the worst held {worst}, width {width.to_fixed(3)}")
-  worst >= least and width <= widest
-}
-
-// Returns false if the first input is called negligible in more than `most` of the studies.
-fn check_verdicts(model: Model, budget: Int, most: F64) -> Bool {
-  verdicts = List.filled_by(studies, seed => model.shares(budget, seed)[0].verdict)
-  cleared = F64(verdicts.count(verdict => verdict == :negligible)) / F64(studies)
-  Console.print("{model.name}, {budget} runs: x0 was called negligible in {cleared}")
-  cleared <= most
+  cleared = F64(negligible) / F64(studies)
+  Console.print("  x0 was called negligible in {cleared}")
+  worst >= least and width <= widest and cleared <= most_cleared
 }
 
 fn exponentials(rates: [F64]) -> List<Term> { rates.map(rate => Term.exponential(rate)) }
@@ -135,18 +131,14 @@ fn main() -> u8 {
     check(event, 1000, least: 0.93, widest: 0.32),
     check(tail, 5000, least: 0.93, widest: 0.14),
     check(spike, 10_000, least: 0.93, widest: 0.85),
-    check(spike, 25_000, least: 0.93, widest: 0.45),
-    check_verdicts(spike, 25_000, most: 0.0),
+    check(spike, 25_000, least: 0.93, widest: 0.45, most_cleared: 0.0),
     // These samples are often too small to meet the tail, which is the limit that README.md gives.
     check(tail, 1000, least: 0.87, widest: 0.32),
     // Only the studies that never meet the spike may be wrong. That's 60% of them with 1,000 runs,
     // and 7% with 5,000.
-    check(spike, 1000, least: 0.38, widest: 0.46),
-    check(spike, 5000, least: 0.91, widest: 0.9),
-    check(bump, 5000, least: 0.91, widest: 0.3),
-    check_verdicts(spike, 1000, most: 0.61),
-    check_verdicts(spike, 5000, most: 0.08),
-    check_verdicts(bump, 5000, most: 0.08),
+    check(spike, 1000, least: 0.38, widest: 0.46, most_cleared: 0.61),
+    check(spike, 5000, least: 0.91, widest: 0.9, most_cleared: 0.08),
+    check(bump, 5000, least: 0.91, widest: 0.3, most_cleared: 0.08),
   ]
   if passes.has(false) { 1 } else { 0 }
 }
