@@ -1,28 +1,12 @@
 # Notes
 
 ## Open questions
-- **Is it acceptable that rule 6 fails when every run misses a rare extreme?** Such a sample looks
-  just like one from a model without the extreme, so the only cure is to call nothing negligible.
-  It's taken as a limit of the budget, and README.md gives the figures.
 - **Should an input that makes runs fail ever be safe to fix?** It can be, since failed blocks are
   just removed. In exp(10a) / 10,000 + 1.5b, a has half the variance. If runs fail when a > 0.8, it
   gets 2% and is listed. The alternative is to list nothing once many blocks are lost.
 - **Should a study survive frequent failures?** One failure costs a whole block, as the spec says.
   With 30 inputs, 5,000 runs and one run in ten failing, about 60% of studies get no report. With
   one in twenty, it's 1%. Smaller blocks would survive, but would spend more on base runs.
-- **Is the confidence for each interval, or for the whole list to fix?** For each. With 20 inputs
-  that are all exactly at the threshold, one is listed in about 15% of large studies. Covering the
-  list would widen every interval.
-- **What does it mean for a group to "move together"?** By default, what it means in the literature:
-  the members have independent values, are always changed in the same run, and get one share. It
-  could also mean that they rise and fall as one, so a group can ask for that with `in_lockstep`.
-- **Are the user's "random numbers" a seed or the numbers themselves?** Either is accepted.
-- **Is every negligible input "safe to hold fixed"?** Not here. Thirty inputs of 3% each are all
-  negligible at 5%, and fixing them all would remove nearly all the variance. So the list has only
-  as many as stay below the threshold together.
-- **What is the threshold?** The spec gives none. It's a share of the variance, and 5% unless the
-  user sets it. Intervals are at 95% unless the user sets that.
-- **How is an input spread over its range?** Evenly, since a range is all that the user gives.
 
 ## Rules that must always hold
 1. I'm never asked for more runs than my budget, over both stages together.
@@ -31,9 +15,19 @@
 4. An input is called negligible, or safe to hold fixed, only when the upper end of its total effect
    is below my threshold. Screening alone never decides that.
 5. My model is never given a value outside an input's range, and a group always moves together.
-6. The shares are right: an interval holds the true share about as often as it says.
+6. The shares are right: an interval holds the true share about as often as it says. The exception
+   is a rare extreme that every run misses, which is a limit of the budget.
 
 ## Other rules
+- An input is spread evenly over its range.
+- A group's members have independent values, are always changed in the same run, and get one share.
+  With `in_lockstep`, they also rise and fall as one.
+- The user's random numbers may be a seed, or the numbers themselves.
+- The threshold is a share of the variance. It's 5%, and intervals are at 95%, unless the user sets
+  them.
+- The confidence is for each interval, and not for the whole list to fix.
+- Not every negligible input is safe to hold fixed. The list has only as many as stay below the
+  threshold together.
 - Screening takes a fifth of the budget, but at least 5 blocks, and always leaves 64 for measuring.
   A budget that can't cover that is refused, with the number that it would take.
 - Screening removes the weakest inputs while their mean squared effects add up to less than a
