@@ -1,4 +1,4 @@
-import sensitivity { Input, Outcome, Run, Setup, Study }
+import sensitivity { Input, Outcome, Report, Run, Setup, Study }
 
 // Its inputs are named x0, x1 and so on, and each goes from 0 to 1.
 pub fn unit_setup(inputs: Size, budget: Int, seed: Int = 1) -> Setup {
@@ -20,6 +20,12 @@ pub fn run_all(edit study: Study, model: fn(Run) -> Outcome) -> List<Run> {
   }
 
   asked
+}
+
+pub fn report_of(setup: Setup, model: fn(Run) -> Outcome) -> Report {
+  var study = Study.new(setup)
+  _ = run_all(edit study, model)
+  study.report()
 }
 
 // x0 has a fifth of the variance, x1 has the rest, and any other inputs have none.

@@ -1,12 +1,6 @@
 import random
 import sensitivity { Group, Outcome, Report, Run, Setup, Study }
-import ./helpers { run_all, two_matter, unit_setup }
-
-fn report_of(setup: Setup, model: fn(Run) -> Outcome) -> Report {
-  var study = Study.new(setup)
-  _ = run_all(edit study, model)
-  study.report()
-}
+import ./helpers { report_of, run_all, two_matter, unit_setup }
 
 fn sometimes_fails(run: Run) -> Outcome {
   if run.id % 37 < 2 { :failed("crashed") } else { two_matter(run) }
