@@ -9,6 +9,7 @@ part proofs/study
 
 import ./src/budget
 import ./src/ledger { Complete, Ledger }
+import ./src/links
 import ./src/morris { Selection }
 import ./src/report
 import ./src/sampling
@@ -239,6 +240,9 @@ pub fn Study.report(self) -> Report fails Unfinished | EstimateError {
     shares.stay_below_together(result.safe_to_fix, result.all_shares(), threshold)
   }
 
+  // Nothing is linked to failures unless there were some.
+  claim if succeeds and result.failures.is_empty() { result.linked_to_failures.is_empty() }
+
   // Every failed run is reported, and no other.
   claim if succeeds { @are_its_failures(result.failures) }
 
@@ -281,6 +285,7 @@ pub fn Study.report(self) -> Report fails Unfinished | EstimateError {
     shares: ranked,
     screened_out,
     safe_to_fix: shares.safe_to_fix(all, @setup.threshold),
+    linked_to_failures: @linked_to_failures(measuring.stage),
     screening: selection.effects,
     failures: @failures(),
     blocks_planned: measuring.stage.ledger.layout.blocks,
@@ -327,6 +332,15 @@ fn Study.failures_in(self, its_stage: Stage) -> List<Failure> {
     block_start = layout.start_of(layout.block_of(id))
     Failure { run: @run(id), reason, block_start, block_size: layout.block_size }
   })
+}
+
+fn Study.linked_to_failures(self, second: Stage) -> List<Text> {
+  links.find(
+    @space,
+    @screening.plan.tally(@screening.ledger.losses(), @setup.randomness),
+    second.plan.tally(second.ledger.losses(), @setup.randomness),
+    @setup.confidence,
+  )
 }
 
 fn Study.kept_shares(self, selection: Selection, indices: [sobol.Indices]) -> List<Share> {

@@ -184,6 +184,14 @@ fn Ledger.outputs_of(self, block: Int) -> List<F64>? {
   outputs
 }
 
+// Returns whether each block was lost.
+pub fn Ledger.losses(self) -> List<Bool> {
+  claim result.size == @layout.blocks
+  claim every block, is_lost in result { is_lost == @has_failure_in(block) }
+
+  List.filled_by(@layout.blocks, block => @dropped.has(block))
+}
+
 // Returns the id and the reason of each failed run, once and in order.
 pub fn Ledger.failures(self) -> List<(Int, Text)> {
   claim every run, outcome in @outcomes {

@@ -16,6 +16,8 @@ pub data Report {
   screened_out: Share?,
   // The upper ends of these inputs' total effects add up to less than the threshold.
   safe_to_fix: List<Text>,
+  // Lost blocks crowd into one part of each of these inputs' ranges. They're in the setup's order.
+  linked_to_failures: List<Text> = [],
   // The largest mu* comes first. This is empty if failures left fewer than two screening blocks.
   screening: List<Effect>,
   failures: List<Failure>,
@@ -40,6 +42,10 @@ Report is Shown {
     lines.push(
       "Safe to hold fixed: {if @safe_to_fix.is_empty() { "none" } else { @safe_to_fix.join(", ") }}"
     )
+    if not @linked_to_failures.is_empty() {
+      lines.push("Linked to failures: {@linked_to_failures.join(", ")}")
+    }
+
     lines.push("The shares rest on {@blocks_used} of {@blocks_planned} blocks.")
     if @failures.first() is some(first) {
       lines.push(

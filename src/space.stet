@@ -76,6 +76,16 @@ pub fn Space.values_at(self, positions: [F64]) -> List<F64> {
   List.filled_by(@inputs.size, at => @inputs[at].value_at(positions[@axis_of_input[at]]))
 }
 
+// Returns the name and the axis of each input whose range is more than a point.
+pub fn Space.varying_inputs(self) -> List<(Text, Int)> {
+  var varying = List<(Text, Int)>()
+  for at, input in @inputs {
+    if input.low < input.high { varying.push((input.name, @axis_of_input[at])) }
+  }
+
+  varying
+}
+
 fn Input.has_range(self) -> Bool { @low.is_finite() and @high.is_finite() and @low <= @high }
 
 fn Input.value_at(self, position: F64) -> F64 {

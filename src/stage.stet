@@ -2,6 +2,7 @@
 
 import ./budget { Layout }
 import ./ledger { Complete, Ledger }
+import ./links { Tally }
 import ./morris { Selection, Trial }
 import ./sampling { Block, Randomness }
 import ./space { Space }
@@ -56,6 +57,14 @@ pub fn Plan.run(self, id: Int, space: Space, randomness: Randomness) -> Run {
 // Puts each complete block's points beside its outputs.
 pub fn Plan.trials(self, blocks: [Complete], randomness: Randomness) -> List<Trial> {
   blocks.map(found => Trial { block: @points(found.block, randomness), outputs: found.outputs })
+}
+
+// Counts where the blocks are. A stage that lost none is left empty, since it can't show a link.
+pub fn Plan.tally(self, losses: [Bool], randomness: Randomness) -> Tally {
+  var tally = Tally.new(@axes)
+  if not losses.has(true) { return tally }
+  for block, is_lost in losses { tally.add(@points(block, randomness), is_lost) }
+  tally
 }
 
 fn Plan.points(self, block: Int, randomness: Randomness) -> Block {

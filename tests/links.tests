@@ -1,5 +1,5 @@
 // Runs whole studies of models that fail in one part of an input's range.
-import sensitivity { Group, Input, Setup }
+import sensitivity { Group, Input, Outcome, Report, Run, Setup, Study }
 import ./helpers { report_of, unit_setup }
 
 // Each letter names an input that goes from 0 to 1.
@@ -43,4 +43,47 @@ test "wherever an input makes runs fail, neither it nor its group is safe to fix
 
   expect not report.safe_to_fix.has(members[0])
   expect grouping == :alone or not report.safe_to_fix.has(members[1])
+}
+
+fn fails_if(has_crashed: Bool, run: Run) -> Outcome {
+  if has_crashed { :failed("crashed") } else { :value(run.values[0] + run.values[1]) }
+}
+
+fn fails_at_high_e(run: Run) -> Outcome { fails_if(run.values[4] > 0.8, run) }
+
+test "linked inputs are printed in the setup's order" {
+  report = report_of(lettered("zbcda", 3000, 1), run => {
+    fails_if(run.values[0] < 0.1 or run.values[4] > 0.8, run)
+  })
+
+  expect report.linked_to_failures == ["z", "a"]
+  expect "{report}".contains("\nLinked to failures: z, a\n")
+}
+
+test "either stage can show a link" {
+  method = each(sensitivity.Method.all)
+  report = report_of(lettered("abcde", 3000, 1), run => {
+    fails_if(run.method == method and run.values[4] > 0.8, run)
+  })
+
+  expect report.linked_to_failures == ["e"]
+}
+
+test "inputs in lockstep are linked together, unless a range is a single point" {
+  var setup = lettered("abcde", 3000, 1)
+  setup.inputs[2].high = 0.0
+  setup.groups.push(Group { name: "three", members: ["e", "d", "c"], in_lockstep: true })
+  expect report_of(setup, fails_at_high_e).linked_to_failures == ["d", "e"]
+}
+
+test "links don't depend on which runs of a lost block are evaluated" {
+  setup = lettered("abcde", 3000, each(1..=100))
+  var singly = Study.new(setup), backward = Study.new(setup)
+  while singly.pending(limit: 1) is [run] { singly.record(run.id, fails_at_high_e(run)) }
+  while not backward.is_done() {
+    for run in reverse backward.pending() { backward.record(run.id, fails_at_high_e(run)) }
+  }
+
+  expect singly.failures().size < backward.failures().size
+  expect singly.report() == Report { ..backward.report(), failures: singly.failures() }
 }
