@@ -1,9 +1,6 @@
 # Notes
 
 ## Open questions
-- **Should an input that makes runs fail ever be safe to fix?** It can be, since failed blocks are
-  just removed. In exp(10a) / 10,000 + 1.5b, a has half the variance. If runs fail when a > 0.8, it
-  gets 2% and is listed. The alternative is to list nothing once many blocks are lost.
 - **Should a study survive frequent failures?** One failure costs a whole block, as the spec says.
   With 30 inputs, 5,000 runs and one run in ten failing, about 60% of studies get no report. With
   one in twenty, it's 1%. Smaller blocks would survive, but would spend more on base runs.
@@ -17,6 +14,8 @@
 5. My model is never given a value outside an input's range, and a group always moves together.
 6. The shares are right: an interval holds the true share about as often as it says. The exception
    is a rare extreme that every run misses, which is a limit of the budget.
+7. An input that's linked to failures, or is in a group with one, is never called safe to hold
+   fixed.
 
 ## Other rules
 - An input is spread evenly over its range.
@@ -48,5 +47,8 @@
   own effects and interactions, the same goes for those blocks' last runs.
 - Shares are ranked by their total's estimate. Estimates are kept to 0 <= own <= total <= 1, and the
   interactions are the difference.
+- Inputs in lockstep are linked to failures together. An input whose range is a single point is
+  never linked.
+- A share whose inputs are all kept from being fixed by a link uses up none of the threshold.
 - A range may be a single point. No two inputs or groups share a name, and an input is in at most
   one group.

@@ -57,7 +57,7 @@ An input's **own** effect is the part of the variance that it explains alone. It
 | `pending(from, limit)` | Returns the runs that still need an outcome. Both arguments are optional. For batches, pass one more than the last id that you handed out as `from`, or each call searches again from the oldest run that's still out. |
 | `record(id, outcome)` | Takes `:value(y)` or `:failed(reason)`. NaN and infinity count as failures. |
 | `is_done()` | Says whether all the outcomes that are needed are in. |
-| `report()` | Returns the ranked `shares`, `screened_out`, `safe_to_fix`, the Morris `screening` and the `failures` (src/report.stet). |
+| `report()` | Returns the ranked `shares`, `screened_out`, `safe_to_fix`, `linked_to_failures`, the Morris `screening` and the `failures` (src/report.stet). |
 | `failures()` | Returns each failed run so far, with its values, its reason and the block that it removed. |
 
 To resume after a restart, make a study from the same setup, and record your saved outcomes again
@@ -72,12 +72,21 @@ in order of id.
   Each interval stands alone, so of many inputs near the threshold, one may be listed by chance.
 - Nothing is negligible on little evidence. At 95% confidence, a threshold of 0.05 takes at least 74
   blocks, and 0.01 takes 369. A block has a run for each share, and two more.
-- The shares say nothing about a part of the ranges where runs fail. Even the input that makes them
-  fail can be called safe to fix, so look at the failures.
+- The shares say nothing about a part of the ranges where runs fail. So an input that's
+  `linked_to_failures` is never safe to fix, whatever its verdict, and nor is the rest of its group.
 - The same values should always give your model the same output. Its own noise would count as
   interactions of every input, so fix its seed, or make that an input.
 
 A million runs of thirty inputs take under a second, apart from your model.
+
+## When runs fail
+A failed run removes its whole block, and the report lists the inputs that seem to be the cause.
+
+**The rule for a link.** Every block's runs are made from two random points, and it *touches* a part
+of an input's range if either point is there. Each range has nine parts, each a fifth of it: 0 to
+20%, 10 to 30%, and so on. An input is linked if the lost blocks touch one part more often than
+blocks that were picked at random from the same stages would. That's Fisher's exact test, and
+Sidak's correction makes the confidence apply to the whole list.
 
 ## How far to trust an interval
 Intervals are approximate, and each stands alone. This is how often a model's worst 95% interval

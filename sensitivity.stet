@@ -199,6 +199,9 @@ pub fn Study.is_done(self) -> Bool { @current_stage().ledger.is_done() }
 // Returns the runs that have failed so far, in order of id. It works even if there's no report.
 pub fn Study.failures(self) -> List<Failure> {
   claim @are_its_failures(result)
+  claim if result.is_empty() {
+    not @screening.ledger.has_failure() and not @current_stage().ledger.has_failure()
+  }
 
   var failures = @failures_in(@screening)
   if @measuring is some(measuring) { failures.append(@failures_in(measuring.stage)) }
@@ -237,7 +240,20 @@ pub fn Study.report(self) -> Report fails Unfinished | EstimateError {
   }
 
   claim if succeeds {
-    shares.stay_below_together(result.safe_to_fix, result.all_shares(), threshold)
+    ruled_out = space.with_their_groups(result.linked_to_failures, @setup.groups)
+    fixable = result.all_shares().map(share => shares.without(share, ruled_out))
+    shares.stay_below_together(result.safe_to_fix, fixable, threshold)
+  }
+
+  // An input that's linked to failures is never safe to fix, and neither is the rest of its group.
+  claim if succeeds {
+    every name in result.linked_to_failures {
+      not result.safe_to_fix.has(name) and every group in @setup.groups {
+        if group.members.has(name) {
+          every member in group.members { not result.safe_to_fix.has(member) }
+        }
+      }
+    }
   }
 
   // Nothing is linked to failures unless there were some.
@@ -280,12 +296,14 @@ pub fn Study.report(self) -> Report fails Unfinished | EstimateError {
   screened_out = @screened_share(selection, indices)
   var all = copy ranked
   if screened_out is some(share) { all.push(share) }
+  linked = @linked_to_failures(measuring.stage)
+  barred = space.with_their_groups(linked, @setup.groups)
 
   Report {
     shares: ranked,
     screened_out,
-    safe_to_fix: shares.safe_to_fix(all, @setup.threshold),
-    linked_to_failures: @linked_to_failures(measuring.stage),
+    safe_to_fix: shares.safe_to_fix(all, barred, @setup.threshold),
+    linked_to_failures: linked,
     screening: selection.effects,
     failures: @failures(),
     blocks_planned: measuring.stage.ledger.layout.blocks,
@@ -335,6 +353,8 @@ fn Study.failures_in(self, its_stage: Stage) -> List<Failure> {
 }
 
 fn Study.linked_to_failures(self, second: Stage) -> List<Text> {
+  claim result.is_empty() or @screening.ledger.has_failure() or second.ledger.has_failure()
+
   links.find(
     @space,
     @screening.plan.tally(@screening.ledger.losses(), @setup.randomness),

@@ -30,6 +30,8 @@ pub proof fn same_report(a: Study, b: Study) {
       x.stage.ledger.complete_blocks(),
       y.stage.ledger.complete_blocks(),
     )
+    same_losses(a.screening.ledger, b.screening.ledger)
+    same_losses(x.stage.ledger, y.stage.ledger)
     same_failures(a, b, a.failures(), b.failures())
   }
 }
@@ -47,6 +49,12 @@ proof fn same_progress(a: Ledger, b: Ledger) {
   require ledgers_agree(a, b), a.is_done()
 
   claim b.is_done()
+}
+
+proof fn same_losses(a: Ledger, b: Ledger) {
+  require ledgers_agree(a, b)
+
+  claim identical(a.losses(), b.losses())
 }
 
 proof fn same_bases(a: Ledger, b: Ledger) {

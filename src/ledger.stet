@@ -223,6 +223,10 @@ pub spec fn Ledger.is_complete(self, block: Int) -> Bool {
   every run in first..first + @layout.block_size { @outcomes.get(run) is some(:value(_)) }
 }
 
+pub spec fn Ledger.has_failure(self) -> Bool {
+  any _, outcome in @outcomes { outcome is :failed(_) }
+}
+
 pub spec fn Ledger.has_failure_in(self, block: Int) -> Bool {
   first = @layout.first_run + block * @layout.block_size
   any run in first..first + @layout.block_size { @outcomes.get(run) is some(:failed(_)) }

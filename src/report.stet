@@ -14,7 +14,8 @@ pub data Report {
   shares: List<Share>,
   // All the other inputs, measured as one. None of them has a larger total effect than this.
   screened_out: Share?,
-  // The upper ends of these inputs' total effects add up to less than the threshold.
+  // The upper ends of these inputs' total effects add up to less than the threshold. None is linked
+  // to failures, or in a group with one that is.
   safe_to_fix: List<Text>,
   // Lost blocks crowd into one part of each of these inputs' ranges. They're in the setup's order.
   linked_to_failures: List<Text> = [],

@@ -37,13 +37,26 @@ fn verdict(total: Interval, threshold: F64) -> Verdict {
 }
 
 // Returns inputs whose total effect seems below the threshold even when they're all fixed at once.
-pub fn safe_to_fix(shares: [Share], threshold: F64) -> List<Text> {
+// None of them is `barred`. A share's total is still a bound on that of its other inputs.
+pub fn safe_to_fix(shares: [Share], barred: Set<Text>, threshold: F64) -> List<Text> {
   require threshold > 0.0
 
+  claim every name in result { not barred.has(name) }
   claim every name in result { shares.any(share => share.clears(name, threshold)) }
-  claim stay_below_together(result, shares, threshold)
+  claim stay_below_together(result, shares.map(share => without(share, barred)), threshold)
 
-  cheapest_within(shares, threshold).flat_map(share => share.inputs)
+  // A share that has no inputs left mustn't use up any of the threshold.
+  fixable = shares.map(share => without(share, barred)).filter(share => not share.inputs.is_empty())
+  cheapest_within(fixable, threshold).flat_map(share => share.inputs)
+}
+
+pub fn without(share: Share, barred: Set<Text>) -> Share {
+  claim identical(result.total, share.total)
+  claim every name: Text {
+    result.inputs.has(name) == (share.inputs.has(name) and not barred.has(name))
+  }
+
+  Share { ..share, inputs: share.inputs.filter(name => not barred.has(name)) }
 }
 
 // Returns shares whose upper ends add up to less than the threshold. Those that cost least for each

@@ -86,6 +86,20 @@ pub fn Space.varying_inputs(self) -> List<(Text, Int)> {
   varying
 }
 
+// Returns these inputs, and the other members of their groups.
+pub fn with_their_groups(inputs: [Text], groups: [Group]) -> Set<Text> {
+  claim every name: Text {
+    result.has(name)
+      == (inputs.has(name) or any group in groups {
+        group.members.has(name) and group.members.any(member => inputs.has(member))
+      })
+  }
+
+  given = Set.of(inputs)
+  their_groups = groups.filter(group => group.members.any(member => given.has(member)))
+  Set.of(inputs + their_groups.flat_map(group => group.members))
+}
+
 fn Input.has_range(self) -> Bool { @low.is_finite() and @high.is_finite() and @low <= @high }
 
 fn Input.value_at(self, position: F64) -> F64 {

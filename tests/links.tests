@@ -15,7 +15,8 @@ test "an input isn't safe to fix because its effect is where runs fail" {
       if a > 0.8 { :failed("crashed") } else { :value((10.0 * a).exp() / 10_000.0 + 1.5 * b) }
     })
 
-    expect report.safe_to_fix == []
+    expect report.safe_to_fix == [] and report.linked_to_failures.has("a")
+    expect report.shares[1].name == "a" and report.shares[1].verdict == :negligible
   }
 }
 
@@ -50,6 +51,30 @@ fn fails_if(has_crashed: Bool, run: Run) -> Outcome {
 }
 
 fn fails_at_high_e(run: Run) -> Outcome { fails_if(run.values[4] > 0.8, run) }
+
+test "inputs that were screened out with a linked one are still safe to fix" {
+  (low, high) = each((0.8, 1.0), (0.4, 0.6))
+  reports = List.filled_by(100, at => {
+    report_of(lettered("abcde", 3000, at + 1), run => fails_if(low < run.values[4] < high, run))
+  })
+
+  expect reports.all(
+    report => report.linked_to_failures.has("e") and not report.safe_to_fix.has("e")
+  )
+  lines = "\nSafe to hold fixed: c, d\nLinked to failures: e\n"
+  expect reports.count(report => "{report}".contains(lines)) >= 90
+}
+
+test "the rest of a linked input's group isn't linked, but isn't safe to fix" {
+  groups: List<Group> = [Group { name: "pair", members: ["d", "e"] }]
+  reports = List.filled_by(100, at => {
+    report_of(Setup { ..lettered("abcde", 3000, at + 1), groups }, fails_at_high_e)
+  })
+
+  expect not reports.any(report => report.safe_to_fix.has("d") or report.safe_to_fix.has("e"))
+  expect reports.count(report => report.safe_to_fix == ["c"] and report.linked_to_failures == ["e"])
+    >= 90
+}
 
 test "linked inputs are printed in the setup's order" {
   report = report_of(lettered("zbcda", 3000, 1), run => {
