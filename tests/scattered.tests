@@ -61,3 +61,34 @@ test "a study with no failures pays little for being ready for them" {
       .count(report => report.shares.size == 30)
     == 100
 }
+
+type InputCount = Int where 1 <= it <= 40
+type Percent = Int where 0 <= it <= 15
+
+test "whichever inputs matter, scattered failures seldom cost the report, or hide a few" (
+  inputs: InputCount,
+  first: u8,
+  spacing: InputCount,
+  percent: Percent,
+  seed: u32,
+) {
+  strong = List.filled_by(inputs, at => at).filter(at => (at + first) % inputs % spacing == 0)
+  var sound = 0
+  for attempt in 0..5 {
+    setup = unit_setup(inputs, 4000, Int(seed) + attempt)
+    report = report_despite(
+      setup,
+      F64(percent) / 100.0,
+      Int(seed) + attempt,
+      values => strong.sum(at => values[at]),
+    ) catch :too_few_blocks(_) {
+      continue
+    }
+
+    has_each = strong.all(at => report.shares.any(share => share.name == "x{at}"))
+    if has_each or strong.size > 3 { sound += 1 }
+  }
+
+  // Any one study may be unlucky.
+  expect sound >= 3
+}
