@@ -27,12 +27,14 @@
 - The confidence is for each interval, and not for the whole list to fix.
 - Not every negligible input is safe to hold fixed. The list has only as many as stay below the
   threshold together.
-- Screening takes a fifth of the budget, but at least 5 blocks, and always leaves 64 for measuring.
-  A budget that can't cover that is refused, with the number that it would take.
+- Screening takes a fifth of the budget, but enough to move each input or group at least 4 times,
+  and always leaves 64 blocks for measuring. A budget that can't cover that is refused, with the
+  number that it would take.
 - Screening removes the weakest inputs while their mean squared effects add up to less than a
   quarter of the threshold, as a fraction of all of them. It never removes just one input or group.
 - If the budget can't give 64 blocks to all that passed screening, the weakest are screened out too.
 - If fewer than 2 screening blocks survive, only the budget screens inputs out, last listed first.
+- Only the budget screens out an input that failures left with fewer than 2 screening blocks.
 - Once a run fails, the rest of its block is no longer asked for, though their outcomes are still
   accepted. Lost blocks aren't replaced.
 - The same outcome may be recorded twice. A different one for the same run is refused, even if only

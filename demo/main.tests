@@ -14,5 +14,6 @@ test "the borehole's intervals hold its exact shares" {
     expect share.total.low <= exact[at].2 <= share.total.high
   }
 
-  expect report.safe_to_fix == ["reach", "upper transmissivity", "lower transmissivity"]
+  expect report.safe_to_fix
+    == ["reach", "upper transmissivity", "lower transmissivity", "conductivity"]
 }

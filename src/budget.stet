@@ -4,6 +4,9 @@
 const screening_divisor = 5
 const min_screening_blocks = 5
 
+// One failed run loses a block, so they're kept small. Smaller ones would spend more on base runs.
+const max_factors_in_block = 5
+
 // This is about twice what an interval needs, so that a study can afford to lose some.
 pub const min_measuring_blocks = 64
 
@@ -31,22 +34,25 @@ pub spec fn Layout.fits_in(self, budget: Int) -> Bool {
 }
 
 // Returns the runs that it takes to screen every factor, and then to measure one against the rest.
-pub fn smallest(factors: Count) -> Int {
-  min_screening_blocks * (factors + 1) + smallest_measuring(factors)
-}
+pub fn smallest(factors: Count) -> Int { smallest_screening(factors) + smallest_measuring(factors) }
+
+fn smallest_screening(factors: Count) -> Int { min_screening_blocks * (factors + 1) }
 
 fn smallest_measuring(factors: Count) -> Int { min_measuring_blocks * (min(factors, 2) + 2) }
 
-// A screening block has a base run, and a run for each factor.
+// A screening block has a base run, and a run for each of a few factors.
 pub fn screening(budget: Size, factors: Count) -> Layout {
   require budget >= smallest(factors)
 
   claim result.blocks >= min_screening_blocks
   claim result.end() + smallest_measuring(factors) <= budget
 
-  block_size = factors + 1
+  // There are enough runs to move every factor four times.
+  claim result.blocks * (result.block_size - 1) >= 4 * factors
+
+  block_size = min(factors, max_factors_in_block) + 1
   runs = min(budget / screening_divisor, budget - smallest_measuring(factors))
-  Layout { first_run: 0, block_size, blocks: max(runs / block_size, min_screening_blocks) }
+  Layout { first_run: 0, block_size, blocks: max(runs, smallest_screening(factors)) / block_size }
 }
 
 // Returns how many shares can be measured with the runs that are left.

@@ -1,13 +1,13 @@
 test "thirty factors and five shares divide 5,000 runs" {
-  expect screening(5000, 30) == Layout { first_run: 0, block_size: 31, blocks: 32 }
-  expect measuring(5000, 992, 5) == Layout { first_run: 992, block_size: 7, blocks: 572 }
+  expect screening(5000, 30) == Layout { first_run: 0, block_size: 6, blocks: 166 }
+  expect measuring(5000, 996, 5) == Layout { first_run: 996, block_size: 7, blocks: 572 }
 }
 
-test "the smallest budget is spent to the last run" {
+test "the smallest budget is spent to the last block" {
   expect smallest(30) == 411
-  expect screening(411, 30).end() == 155
-  expect affordable_shares(411, 155) == 2
-  expect measuring(411, 155, 2).end() == 411
+  expect screening(411, 30).end() == 150
+  expect affordable_shares(411, 150) == 2
+  expect measuring(411, 150, 2).end() == 410
 }
 
 test "both stages fit in any budget that's accepted" (more_factors: u8, more_runs: u32) {

@@ -14,8 +14,8 @@ const screened_part_of_threshold = 0.25
 // An elementary effect can be about 8 times the largest output, and so could overflow without this.
 const headroom = 16.0
 
-// A complete block. Its outputs are the base point's, and then one for each factor.
-pub data Trial { block: Block, outputs: List<F64> }
+// A complete block. Its outputs are the base point's, and then one for each of its factors.
+pub data Trial { block: Block, factors: List<Int>, outputs: List<F64> }
 
 // A summary of the elementary effects of an input or a group, in the output's own unit.
 pub data Effect {
@@ -37,18 +37,19 @@ pub fn screen(factors: [Factor], trials: [Trial], threshold: F64, max_shares: In
 
   // One block isn't evidence against any factor.
   if trials.size < 2 {
-    return select([], List.filled(factors.size, 0.0), threshold, max_shares)
+    return select([], List.filled(factors.size, none), threshold, max_shares)
   }
 
   // The weights share a scale. Each summary has its own, or one huge effect would zero the others.
-  by_factor = List.filled_by(factors.size, at => shrunk_effects(trials, at, factors[at].axes))
+  by_factor = shrunk_effects(factors, trials)
   scale = Scale.fitting(by_factor.map(shrunk => shrunk[..]))
-  var effects = List<Effect>(), weights = List<F64>()
+  var effects = List<Effect>(), weights = List<F64?>.filled(factors.size, none)
   for at, shrunk in by_factor {
-    effects.push(summarize(factors[at], shrunk))
+    if shrunk.size >= 2 { effects.push(summarize(factors[at], shrunk)) }
+    if shrunk.size < 2 { continue }
 
     // Unlike mu*, the mean square is roughly in proportion to the factor's total effect.
-    weights.push(mean(shrunk.map(effect => scale.apply(effect).powi(2))))
+    weights[at] = mean(shrunk.map(effect => scale.apply(effect).powi(2)))
   }
 
   effects.sort_by(effect => -effect.mu_star)
@@ -62,11 +63,17 @@ pub fn Selection.shares(self) -> List<List<Int>> {
   shares
 }
 
-// Returns a factor's elementary effect in each trial, divided by `headroom`.
-fn shrunk_effects(trials: [Trial], factor: Int, axes: [Int]) -> List<F64> {
-  trials.map(trial => {
-    (trial.outputs[factor + 1] / headroom - trial.outputs[0] / headroom) / trial.block.step(axes)
-  })
+// Returns each factor's elementary effects, divided by `headroom`.
+fn shrunk_effects(factors: [Factor], trials: [Trial]) -> List<List<F64>> {
+  var by_factor = List.filled(factors.size, List<F64>())
+  for trial in trials {
+    for slot, at in trial.factors {
+      change = trial.outputs[slot + 1] / headroom - trial.outputs[0] / headroom
+      by_factor[at].push(change / trial.block.step(factors[at].axes))
+    }
+  }
+
+  by_factor
 }
 
 fn summarize(factor: Factor, shrunk: [F64]) -> Effect {
@@ -82,14 +89,14 @@ fn summarize(factor: Factor, shrunk: [F64]) -> Effect {
   Effect { name: factor.name, mu_star, mu: scale.undo(mu), sigma: scale.undo(variance.sqrt()) }
 }
 
-fn select(
-  take effects: List<Effect>,
-  weights: [F64],
-  threshold: F64,
-  max_shares: Int,
-) -> Selection {
-  ranked = List.filled_by(weights.size, factor => factor).sorted_by(factor => -weights[factor])
-  allowed = weights.sum() * threshold * screened_part_of_threshold
+fn select(take effects: List<Effect>, found: [F64?], threshold: F64, max_shares: Int) -> Selection {
+  allowed = found.filter_map(weight => weight).sum() * threshold * screened_part_of_threshold
+
+  // A factor with no weight counts as just too strong to screen out, unless the budget has to.
+  weights = found.map(weight => weight else allowed)
+  ranked = List
+    .filled_by(weights.size, factor => factor)
+    .sorted_by(factor => (-weights[factor], found[factor] is not none))
   var kept = ranked.size, screened_weight = 0.0
   while kept > 0 and screened_weight + weights[ranked[kept - 1]] < allowed {
     kept -= 1

@@ -1,5 +1,9 @@
 fn trial(base: [F64], moved: [F64], outputs: [F64], unit: F64) -> Trial {
-  Trial { block: Block { base, moved }, outputs: outputs.map(output => output * unit) }
+  Trial {
+    block: Block { base, moved },
+    factors: [0, 1],
+    outputs: outputs.map(output => output * unit),
+  }
 }
 
 const factors: List<Factor> = [
@@ -47,6 +51,19 @@ test "nothing is screened out without evidence" {
   expect screen(factors, [], 0.05, 2) == Selection { effects: [], kept: [0, 1], screened_out: [] }
 }
 
+test "an output belongs to the factor that its own block moved" {
+  block = Block { base: [0.0, 0.0, 0.0], moved: [0.25, 0.5, 0.5] }
+  trials = List.filled(2, Trial { block, factors: [1], outputs: [1.0, 2.0] })
+  expect screen(factors, trials, 0.05, 2).effects
+    == [Effect { name: "pair", mu_star: 2.0, mu: none, sigma: none }]
+}
+
+test "a factor with no evidence comes after the strong ones, and only a budget screens it out" {
+  expect select([], [0.0, none, 9.0, 0.0, none], 0.05, 9).shares() == [[2], [1], [4], [0, 3]]
+  expect select([], [0.0, none, 9.0, 0.0, none], 0.05, 3).shares() == [[2], [1], [0, 3, 4]]
+  expect select([], [0.0, 0.0, none], 0.05, 2).shares() == [[2], [0, 1]]
+}
+
 test "weak factors are screened out only while they are weak together" {
   expect select([], [0.5, 98.0, 0.0, 0.6, 0.9], 0.05, 9).shares() == [[1], [4], [0, 2, 3]]
 }
@@ -57,9 +74,10 @@ test "a tight budget keeps only the strongest" {
   expect select([], [1.0, 4.0, 2.0, 3.0], 0.05, 3).shares() == [[1], [3], [0, 2]]
 }
 
-test "each factor is in exactly one share" (weights: List<u8>, more_shares: u8) {
+test "each factor is in exactly one share" (weights: List<u8?>, more_shares: u8) {
   max_shares = 1 + Int(more_shares)
-  shares = select([], weights.map(weight => F64(weight)), 0.5, max_shares).shares()
+  shares =
+    select([], weights.map(weight => weight.map(known => F64(known))), 0.5, max_shares).shares()
   expect shares.size <= max_shares
   expect shares.flat_map(share => share).sorted() == List.filled_by(weights.size, factor => factor)
 }

@@ -19,7 +19,7 @@ pub data Report {
   safe_to_fix: List<Text>,
   // Lost blocks crowd into one part of each of these inputs' ranges. They're in the setup's order.
   linked_to_failures: List<Text> = [],
-  // The largest mu* comes first. This is empty if failures left fewer than two screening blocks.
+  // The largest mu* comes first. It leaves out any that failures left with fewer than two blocks.
   screening: List<Effect>,
   failures: List<Failure>,
   // These count the blocks that measure the shares.

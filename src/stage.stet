@@ -18,7 +18,8 @@ pub type Stage { pub readonly plan: Plan, pub ledger: Ledger }
 pub type Plan {
   method: Method,
   pub readonly layout: Layout,
-  // Each run of a block moves these axes away from the base point.
+  // Each run of a block moves these axes away from the base point. A screening block has the base
+  // run, and just those of its own factors.
   moves: List<List<Int>>,
   axes: Size,
   // Blocks are numbered across both stages, so that no random number is used twice.
@@ -50,13 +51,27 @@ pub fn measuring(space: Space, selection: Selection, layout: Layout, first_block
 // Returns the run that an id stands for.
 pub fn Plan.run(self, id: Int, space: Space, randomness: Randomness) -> Run {
   block = @layout.block_of(id)
-  positions = @points(block, randomness).moving(@moves[id - @layout.start_of(block)])
+  slot = id - @layout.start_of(block)
+  move = if @method == :morris and slot > 0 { 1 + @factors_in(block)[slot - 1] } else { slot }
+  positions = @points(block, randomness).moving(@moves[move])
   Run { id, method: @method, values: space.values_at(positions) }
 }
 
 // Puts each complete block's points beside its outputs.
 pub fn Plan.trials(self, blocks: [Complete], randomness: Randomness) -> List<Trial> {
-  blocks.map(found => Trial { block: @points(found.block, randomness), outputs: found.outputs })
+  blocks.map(found => Trial {
+    block: @points(found.block, randomness),
+    factors: @factors_in(found.block),
+    outputs: found.outputs,
+  })
+}
+
+// Returns the factors that a screening block moves. They take turns, and each round starts with the
+// next one, so that failures which repeat with the ids don't always hit the same factors.
+fn Plan.factors_in(self, block: Int) -> List<Int> {
+  (factors, in_block) = (@moves.size - 1, @layout.block_size - 1)
+  turns = List.filled_by(in_block, at => block * in_block + at)
+  turns.map(turn => (turn + turn / factors) % factors).sorted()
 }
 
 // Counts where the blocks are. A stage that lost none is left empty, since it can't show a link.

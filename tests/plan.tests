@@ -24,6 +24,23 @@ test "a group moves as one in both stages, and so do the inputs that were screen
   expect Set.of(runs.chunks(5).map(block => block[0].values[0].bits())).size == 100
 }
 
+type ManyInputs = Int where 1 <= it <= 40
+
+test "screening moves one input at a time, and all about equally often" (
+  inputs: ManyInputs,
+  extra: u8,
+) {
+  runs = Study.new(unit_setup(inputs, 461 + 10 * Int(extra))).pending()
+  var turns = List.filled(inputs, 0)
+  for block in runs.chunks(min(inputs, 5) + 1) {
+    moved = block[1..].map(run => changed(block[0], run))
+    expect moved.all(one => one.size == 1) and Set.of(moved).size == moved.size
+    for one in moved { turns[one[0]] += 1 }
+  }
+
+  expect turns.all(count => count >= 4 and turns.all(other => other <= count + 1))
+}
+
 type InputCount = Int where 1 <= it <= 8
 
 test "a study keeps to its budget, whatever fails" (

@@ -62,6 +62,16 @@ test "a study with no failures pays little for being ready for them" {
     == 100
 }
 
+test "failures that repeat with the ids neither hide an input nor link one" {
+  // Thirty inputs take six blocks of six runs to move once each.
+  report = report_of(unit_setup(30, 3000), run => {
+    if run.id % 36 == 30 { :failed("a bad worker") } else { :value(last_three(run.values)) }
+  })
+
+  expect report.screening.size == 30 and report.linked_to_failures.is_empty()
+  expect report.shares.map(share => share.name) == ["x29", "x28", "x27"]
+}
+
 type InputCount = Int where 1 <= it <= 40
 type Percent = Int where 0 <= it <= 15
 
