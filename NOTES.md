@@ -1,9 +1,10 @@
 # Notes
 
 ## Open questions
-- **Should a study survive frequent failures?** One failure costs a whole block, as the spec says.
-  With 30 inputs, 5,000 runs and one run in ten failing, about 60% of studies get no report. With
-  one in twenty, it's 1%. Smaller blocks would survive, but would spend more on base runs.
+- **What should a study do when every screening block is lost?** That gives no rate of failure, so
+  it's taken for an outage, and the study measures as many inputs as the budget allows. If about
+  half of all runs really fail, that costs the report. The alternative is to measure only the first
+  input against the rest.
 
 ## Rules that must always hold
 1. I'm never asked for more runs than my budget, over both stages together.
@@ -33,6 +34,8 @@
 - Screening removes the weakest inputs while their mean squared effects add up to less than a
   quarter of the threshold, as a fraction of all of them. It never removes just one input or group.
 - If the budget can't give 64 blocks to all that passed screening, the weakest are screened out too.
+  So they are if fewer than 50 blocks would be expected to survive, with each run failing at the
+  rate that screening's lost blocks suggest. The strongest always keeps its share.
 - If fewer than 2 screening blocks survive, only the budget screens inputs out, last listed first.
 - Only the budget screens out an input that failures left with fewer than 2 screening blocks.
 - Once a run fails, the rest of its block is no longer asked for, though their outcomes are still

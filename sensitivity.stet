@@ -336,7 +336,7 @@ fn plan_measuring(
   }
 
   spent = first.layout.end()
-  max_shares = budget.affordable_shares(setup.budget, spent)
+  max_shares = budget.bearable_shares(setup.budget, inputs.factors.size, first.layout, blocks.size)
   trials = first.trials(blocks, setup.randomness)
   selection = morris.screen(inputs.factors, trials, setup.threshold, max_shares)
   layout = budget.measuring(setup.budget, spent, selection.shares().size)

@@ -10,6 +10,9 @@ const max_factors_in_block = 5
 // This is about twice what an interval needs, so that a study can afford to lose some.
 pub const min_measuring_blocks = 64
 
+// A report needs 30 blocks. The rest allow for bad luck, and for error in the rate of failure.
+const min_expected_blocks = 50.0
+
 pub type Count = Size where it >= 1
 
 // A stage's runs, which have consecutive ids and come in matched blocks of one size.
@@ -58,6 +61,24 @@ pub fn screening(budget: Size, factors: Count) -> Layout {
 // Returns how many shares can be measured with the runs that are left.
 pub fn affordable_shares(budget: Size, spent: Size) -> Int {
   (budget - spent) / min_measuring_blocks - 2
+}
+
+// Returns how many shares can be measured if runs go on failing as they did in the `first` stage.
+// Each share makes a block one run longer, and so likelier to be lost.
+pub fn bearable_shares(budget: Size, factors: Count, first: Layout, surviving: Size) -> Int {
+  most = min(factors, affordable_shares(budget, first.end()))
+
+  // Losing every block gives no rate to plan by, so it's taken for an outage.
+  if surviving == 0 { return most }
+
+  run_survival = (F64(surviving) / F64(first.blocks)).pow(1.0 / F64(first.block_size))
+  for shares in reverse 3..=most {
+    layout = measuring(budget, first.end(), shares)
+    expected_blocks = F64(layout.blocks) * run_survival.pow(F64(layout.block_size))
+    if expected_blocks >= min_expected_blocks { return shares }
+  }
+
+  min(most, 2)
 }
 
 // A measuring block has a base run, a run for each share, and a run with everything changed.

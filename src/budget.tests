@@ -18,3 +18,24 @@ test "both stages fit in any budget that's accepted" (more_factors: u8, more_run
   expect shares >= min(factors, 2)
   expect measuring(budget, spent, shares).end() <= budget
 }
+
+test "the more blocks screening loses, the fewer shares are planned" {
+  // 88 of 166 blocks is one run in ten failing. That would leave 55 blocks of 15, or 46 of 16.
+  (surviving, shares) = each((166, 30), (160, 30), (88, 13), (1, 2), (0, 30))
+  expect bearable_shares(5000, 30, screening(5000, 30), surviving) == shares
+}
+
+test "shares are only given up for failures, and two are always left" (
+  more_factors: u8,
+  more_runs: u16,
+  surviving: u16,
+) {
+  factors = 1 + Int(more_factors)
+  budget = smallest(factors) + more_runs
+  first = screening(budget, factors)
+  most = min(factors, affordable_shares(budget, first.end()))
+  expect bearable_shares(budget, factors, first, first.blocks) == most
+  expect min(factors, 2)
+    <= bearable_shares(budget, factors, first, surviving % first.blocks)
+    <= most
+}
