@@ -37,7 +37,9 @@
   So they are if fewer than 50 blocks would be expected to survive, with each run failing at the
   rate that screening's lost blocks suggest. The strongest always keeps its share.
 - If fewer than 2 screening blocks survive, only the budget screens inputs out, last listed first.
-- Only the budget screens out an input that failures left with fewer than 2 screening blocks.
+- An input that no surviving screening block moved isn't taken to be weak. If shares run short, it
+  comes after the strong inputs. One that a single block moved is judged by it, but is left out of
+  the report's `screening`.
 - Once a run fails, the rest of its block is no longer asked for, though their outcomes are still
   accepted. Lost blocks aren't replaced.
 - The same outcome may be recorded twice. A different one for the same run is refused, even if only

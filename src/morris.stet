@@ -35,7 +35,7 @@ pub data Selection { effects: List<Effect>, kept: List<Int>, screened_out: List<
 pub fn screen(factors: [Factor], trials: [Trial], threshold: F64, max_shares: Int) -> Selection {
   require max_shares >= 1
 
-  // One block isn't evidence against any factor.
+  // One block is too little to say how strong the strongest factors are.
   if trials.size < 2 {
     return select([], List.filled(factors.size, none), threshold, max_shares)
   }
@@ -45,8 +45,10 @@ pub fn screen(factors: [Factor], trials: [Trial], threshold: F64, max_shares: In
   scale = Scale.fitting(by_factor.map(shrunk => shrunk[..]))
   var effects = List<Effect>(), weights = List<F64?>.filled(factors.size, none)
   for at, shrunk in by_factor {
+    // One effect has no sigma. It does give a weight, since a wrong one shows up when the factors
+    // that were screened out are measured, while keeping a factor makes every block longer.
+    if shrunk.is_empty() { continue }
     if shrunk.size >= 2 { effects.push(summarize(factors[at], shrunk)) }
-    if shrunk.size < 2 { continue }
 
     // Unlike mu*, the mean square is roughly in proportion to the factor's total effect.
     weights[at] = mean(shrunk.map(effect => scale.apply(effect).powi(2)))
@@ -89,6 +91,7 @@ fn summarize(factor: Factor, shrunk: [F64]) -> Effect {
   Effect { name: factor.name, mu_star, mu: scale.undo(mu), sigma: scale.undo(variance.sqrt()) }
 }
 
+// A factor has no weight in `found` if failures left no evidence about it.
 fn select(take effects: List<Effect>, found: [F64?], threshold: F64, max_shares: Int) -> Selection {
   allowed = found.filter_map(weight => weight).sum() * threshold * screened_part_of_threshold
 

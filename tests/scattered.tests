@@ -43,6 +43,11 @@ test "three of thirty inputs are found though one run in ten fails" {
   expect reports.count(report => report.safe_to_fix.sorted() == first_27.sorted()) >= 85
 }
 
+test "three of thirty inputs are usually told from the rest though one run in five fails" {
+  reports = reports_of_thirty(3000, 0.2, last_three)
+  expect reports.count(report => report.safe_to_fix.sorted() == first_27.sorted()) >= 80
+}
+
 test "thirty inputs that all matter get a report though one run in ten fails" {
   expect reports_of_thirty(5000, 0.1, values => values.sum()).size >= 95
 }
