@@ -1,7 +1,33 @@
 // Why a report depends on nothing but the failures and the outputs of the surviving blocks.
 part of sensitivity
 
-// Nothing from a failed run's block has any effect, in either stage. Nor has anything else about
+// Two finished studies of one model differ at most in their lists of failures, whichever runs of
+// the lost blocks each one evaluated.
+pub proof fn same_findings(a: Study, b: Study) {
+  require a.has_start_of(b), a.is_done(), b.is_done()
+  require every id: Int {
+    a.outcome(id) is none or b.outcome(id) is none or identical(a.outcome(id), b.outcome(id))
+  }
+
+  claim a.has_report() == b.has_report()
+  claim if a.report() returns first {
+    if b.report() returns second {
+      identical(first, Report { ..second, failures: first.failures })
+    }
+  }
+
+  done_ledgers_agree(a.screening.ledger, b.screening.ledger)
+  if a.measuring is some(x) and b.measuring is some(y) {
+    same_complete_blocks(a.screening.ledger, b.screening.ledger, x.screened, y.screened)
+    prove identical(x.selection, y.selection) and identical(x.stage.plan, y.stage.plan)
+    done_ledgers_agree(x.stage.ledger, y.stage.ledger)
+    same_evidence(a.screening.ledger, b.screening.ledger)
+    same_evidence(x.stage.ledger, y.stage.ledger)
+    same_bases(x.stage.ledger, y.stage.ledger)
+  }
+}
+
+// No output from a failed run's block has any effect, in either stage. Nor has anything else about
 // how the outcomes came in.
 pub proof fn same_report(a: Study, b: Study) {
   require a.has_start_of(b), a.agrees_with(b), a.is_done()
@@ -16,45 +42,55 @@ pub proof fn same_report(a: Study, b: Study) {
   if a.measuring is some(x) and b.measuring is some(y) {
     same_complete_blocks(a.screening.ledger, b.screening.ledger, x.screened, y.screened)
     prove identical(x.selection, y.selection) and identical(x.stage.plan, y.stage.plan)
-    same_complete_blocks(
-      a.screening.ledger,
-      b.screening.ledger,
-      a.screening.ledger.complete_blocks(),
-      b.screening.ledger.complete_blocks(),
-    )
     same_progress(x.stage.ledger, y.stage.ledger)
+    same_evidence(a.screening.ledger, b.screening.ledger)
+    same_evidence(x.stage.ledger, y.stage.ledger)
     same_bases(x.stage.ledger, y.stage.ledger)
-    same_complete_blocks(
-      x.stage.ledger,
-      y.stage.ledger,
-      x.stage.ledger.complete_blocks(),
-      y.stage.ledger.complete_blocks(),
-    )
-    same_losses(a.screening.ledger, b.screening.ledger)
-    same_losses(x.stage.ledger, y.stage.ledger)
     same_failures(a, b, a.failures(), b.failures())
   }
 }
 
+// Whether two ledgers differ only in blocks that both have lost.
 spec fn ledgers_agree(a: Ledger, b: Ledger) -> Bool {
   a.layout == b.layout and every run in a.layout.first_run..a.layout.end() {
+    block = (run - a.layout.first_run) / a.layout.block_size
+    identical(a.outcomes.get(run), b.outcomes.get(run))
+      or (a.has_failure_in(block) and b.has_failure_in(block))
+  }
+}
+
+proof fn done_ledgers_agree(a: Ledger, b: Ledger) {
+  require a.layout == b.layout, a.is_done(), b.is_done()
+  require every run, outcome in a.outcomes {
+    if b.outcomes.get(run) is some(other) { identical(outcome, other) }
+  }
+
+  claim ledgers_agree(a, b)
+
+  prove every block in a.dropped { b.dropped.has(block) }
+  prove every block in b.dropped { a.dropped.has(block) }
+}
+
+proof fn same_progress(a: Ledger, b: Ledger) {
+  require a.layout == b.layout, a.is_done()
+  require every run in a.layout.first_run..a.layout.end() {
     identical(a.outcomes.get(run), b.outcomes.get(run))
       or (a.has_failure_in((run - a.layout.first_run) / a.layout.block_size)
         and a.outcomes.get(run) is not some(:failed(_))
         and b.outcomes.get(run) is not some(:failed(_)))
   }
-}
 
-proof fn same_progress(a: Ledger, b: Ledger) {
-  require ledgers_agree(a, b), a.is_done()
-
+  claim ledgers_agree(a, b)
   claim b.is_done()
 }
 
-proof fn same_losses(a: Ledger, b: Ledger) {
+proof fn same_evidence(a: Ledger, b: Ledger) {
   require ledgers_agree(a, b)
 
   claim identical(a.losses(), b.losses())
+  claim identical(a.complete_blocks(), b.complete_blocks())
+
+  same_complete_blocks(a, b, a.complete_blocks(), b.complete_blocks())
 }
 
 proof fn same_bases(a: Ledger, b: Ledger) {
