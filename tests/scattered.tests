@@ -1,32 +1,30 @@
 // Runs whole studies in which runs fail at random, whatever their values.
 import random
-import sensitivity { Report, Setup }
+import sensitivity { EstimateError, Report }
 import ./helpers { report_of, unit_setup }
 
-fn report_despite(setup: Setup, rate: F64, seed: Int, model: fn([F64]) -> F64) -> Report {
+// Returns none if too few blocks survive.
+fn report_despite(
+  inputs: Size,
+  budget: Int,
+  rate: F64,
+  seed: Int,
+  model: fn([F64]) -> F64,
+) -> Report? {
   var rng = random.stream(seed, -1)  // No block uses this stream.
-  report_of(setup, run => {
+  report = report_of(unit_setup(inputs, budget, seed), run => {
     if rng.chance(rate) { :failed("crashed") } else { :value(model(run.values)) }
-  })
+  }) catch EstimateError.too_few_blocks(_) {
+    return none
+  }
+
+  report
 }
 
 // Returns the reports that 100 studies of thirty inputs give.
 fn reports_of_thirty(budget: Int, rate: F64, model: fn([F64]) -> F64) -> List<Report> {
-  var reports = List<Report>()
-  for seed in 1..=100 {
-    report = report_despite(
-      unit_setup(30, budget, seed),
-      rate,
-      seed,
-      model,
-    ) catch :too_few_blocks(_) {
-      continue
-    }
-
-    reports.push(report)
-  }
-
-  reports
+  seeds = List.filled_by(100, at => at + 1)
+  seeds.filter_map(seed => report_despite(30, budget, rate, seed, model))
 }
 
 fn last_three(values: [F64]) -> F64 { values[27] + 2.0 * values[28] + 3.0 * values[29] }
@@ -85,21 +83,14 @@ test "whichever inputs matter, scattered failures seldom cost the report, or hid
   first: u8,
   spacing: InputCount,
   percent: Percent,
-  seed: u32,
+  first_seed: u32,
 ) {
   strong = List.filled_by(inputs, at => at).filter(at => (at + first) % inputs % spacing == 0)
+  rate = F64(percent) / 100.0
   var sound = 0
-  for attempt in 0..5 {
-    setup = unit_setup(inputs, 4000, Int(seed) + attempt)
-    report = report_despite(
-      setup,
-      F64(percent) / 100.0,
-      Int(seed) + attempt,
-      values => strong.sum(at => values[at]),
-    ) catch :too_few_blocks(_) {
-      continue
-    }
-
+  for seed in first_seed..Int(first_seed) + 5 {
+    found = report_despite(inputs, 4000, rate, seed, values => strong.sum(at => values[at]))
+    report = found else continue
     has_each = strong.all(at => report.shares.any(share => share.name == "x{at}"))
     if has_each or strong.size > 3 { sound += 1 }
   }
