@@ -61,7 +61,7 @@ An input's **own** effect is the part of the variance that it explains alone. It
 | `failures()` | Returns each failed run so far, with its values, its reason and the block that it removed. |
 
 To resume after a restart, make a study from the same setup, and record your saved outcomes again
-in order of id.
+in order of id. Use the same version of this package, since another may plan different runs.
 
 ## Reading a report
 - A share is `negligible` if its total's interval is below the threshold, `matters` if the interval
@@ -77,7 +77,8 @@ in order of id.
 - The same values should always give your model the same output. Its own noise would count as
   interactions of every input, so fix its seed, or make that an input.
 
-A million runs of thirty inputs take under a second, apart from your model.
+A million runs of thirty inputs take under a second, apart from your model, or about a second
+if some fail.
 
 ## When runs fail
 A failed run removes its whole block, and the report lists the inputs that seem to be the cause.
@@ -86,7 +87,38 @@ A failed run removes its whole block, and the report lists the inputs that seem 
 of an input's range if either point is there. Each range has nine parts, each a fifth of it: 0 to
 20%, 10 to 30%, and so on. An input is linked if the lost blocks touch one part more often than
 blocks that were picked at random from the same stages would. That's Fisher's exact test, and
-Sidak's correction makes the confidence apply to the whole list.
+Sidak's correction makes the confidence apply to the whole list. At 95%, runs that failed at random
+gave a link in 2 to 5% of studies, with 1 to 100 inputs.
+
+**What the rule can miss.** An input that's missed may still be called safe to fix, so look at the
+failures too.
+- A cause that loses fewer than about ten blocks. With 30 inputs and 3,000 runs, an input that fails
+  in the top 1% of its range is linked in 92% of studies, and in the top 0.5% in about a quarter.
+- A narrow cause among many scattered failures. If one run in ten also fails at random, that top 1%
+  is hardly ever found.
+- Failures that no fifth of a range has more of. They may come in many thin stripes, or only from a
+  combination of inputs, such as two that are nearly equal.
+
+**How many failures a study can bear.** A screening block has at most six runs. The study works out
+a rate of failure from how many of those it lost, and measures fewer shares, in shorter blocks, if
+it would otherwise expect fewer than 50 to survive. A report needs 30. These figures are from 1,000
+studies of thirty inputs, whose runs failed at random.
+
+| Runs that fail | 2% | 10% | 20% | 30% | 40% | 50% |
+|-|-|-|-|-|-|-|
+| *Three inputs matter, 3,000 runs* | | | | | | |
+| There's a report | 100% | 100% | 100% | 99.8% | 98% | 73% |
+| Those three are its first shares | 100% | 100% | 99.8% | 38% | 0% | 0% |
+| The other 27 are all safe to fix | 97% | 96% | 89% | 0% | 0% | 0% |
+| *All thirty matter, 5,000 runs* | | | | | | |
+| There's a report | 100% | 99% | 99.5% | 99% | 98% | 88% |
+| Inputs with their own share, on average | 30 | 12 | 6 | 3 | 2 | 1 |
+
+- Fewer runs for each input bear less. With 1,000 runs and one in ten failing, the three are found
+  in 94% of studies, and the other 27 are safe to fix in 25%.
+- The plan can't allow for failures that only start after screening, or that lose all of its blocks.
+- It takes every failure to be scattered. If one input causes them, long blocks do better than it
+  expects, so it may measure fewer shares than it could have.
 
 ## How far to trust an interval
 Intervals are approximate, and each stands alone. This is how often a model's worst 95% interval
@@ -94,14 +126,14 @@ held the truth, in 1,000 studies with every input from 0 to 1 (test/coverage.ste
 
 | Output | 1,000 runs | 5,000 runs | 25,000 runs |
 |-|-|-|-|
-| exp(6a + 5b + 4c + d + 0.5e + 0.1f) | 99% | 97% | 94% |
+| exp(6a + 5b + 4c + d + 0.5e + 0.1f) | 99% | 97% | 93% |
 | 1 / (a + 0.01) + exp(4b) + exp(3c) | **88%** | 95% | |
 | exp(b), plus 100 when a < 0.001 | **40%** | 93% | 99.9% |
 
 On the Ishigami function it was 94% with 64 blocks, and 95% with 256.
 
 - **A skewed output gets wide intervals,** since a few runs hold most of its variance. In the first
-  row they are 87, 52 and 19 points wide on average. If the logarithm of your output would answer
+  row they are 86, 52 and 19 points wide on average. If the logarithm of your output would answer
   your question, study that.
 - **One extreme output widens every interval,** up to 0 to 100%, whichever stage it's in. So record
   a run that went wrong as `:failed`, and not as a huge number.
@@ -122,7 +154,8 @@ These hold for every call that returns. That no call panics isn't proved.
   the outcome, and changes no other.
 - **Order.** The same results give the same report, bit for bit, in any order that `record` accepts
   and however often each is repeated. If they give no report in one such order, they give none in
-  any.
+  any. Two finished studies that never gave one run different outcomes have the same report, apart
+  from its `failures`, whichever runs of the lost blocks each evaluated.
 - **Failed runs.** A report lists every run that failed, once, with its values, its reason and its
   block, and lists no other. Each stage's estimates start from every block in which no run failed,
   once, and from no other. The finite values in a failed run's block have no effect on the report,
@@ -131,18 +164,22 @@ These hold for every call that returns. That no call panics isn't proved.
   and their base runs don't all have the same output. Its shares are ranked by their totals.
 - **The threshold.** A share is called negligible exactly when its total's upper end is below the
   threshold. The inputs that are safe to fix are those of negligible shares whose upper ends add up
-  to less than the threshold. Whether an upper end is really above the true share is only tested.
+  to less than the threshold, apart from any that a link rules out. Whether an upper end is really
+  above the true share is only tested.
+- **Links.** An input that a report links to failures is never safe to fix, and nor is any member of
+  its group. With no failures, nothing is linked. Finding the links is only tested.
 
 ## What's only tested
 - All of the statistics, from the blocks on. Shares and intervals are compared with known answers
   for the Ishigami, G and borehole functions, and for the skewed models above.
-- That screening pairs each block's outputs with that block's own steps.
+- That screening moves every input about equally often, and pairs each block's outputs with that
+  block's own inputs and steps.
+- Which inputs are linked to failures, and how many failures a study bears (test/failures.stet). The
+  exact test is compared with a count of every case, on small stages.
 - That groups move together, that each input is in exactly one share, and that a share has the right
   inputs' names. These are tried on generated inputs and groups.
 - That a good setup is accepted, that enough random numbers are asked for, and that a study finishes
   and uses nearly all of its budget.
 - That no further share would fit in the list of inputs to fix.
-- That a second failure in a block changes only the list of failures. Small batches may never ask
-  for that run.
 
 That each interval is in order, and within 0 to 1, is checked at run time.
