@@ -3,7 +3,6 @@
 // A factor's *elementary effect* in a block is the change in the output when it moves, divided by
 // the fraction of its range that it moved.
 
-import ./sampling { Block }
 import ./scale { Scale }
 import ./space { Factor }
 
@@ -15,7 +14,8 @@ const screened_part_of_threshold = 0.25
 const headroom = 16.0
 
 // A complete block. Its outputs are the base point's, and then one for each of its factors.
-pub data Trial { block: Block, factors: List<Int>, outputs: List<F64> }
+// It keeps just how far those moved, since whole points would cost memory for every input.
+pub data Trial { factors: List<Int>, steps: List<F64>, outputs: List<F64> }
 
 // A summary of the elementary effects of an input or a group, in the output's own unit.
 pub data Effect {
@@ -41,7 +41,7 @@ pub fn screen(factors: [Factor], trials: [Trial], threshold: F64, max_shares: In
   }
 
   // The weights share a scale. Each summary has its own, or one huge effect would zero the others.
-  by_factor = shrunk_effects(factors, trials)
+  by_factor = shrunk_effects(factors.size, trials)
   scale = Scale.fitting(by_factor.map(shrunk => shrunk[..]))
   var effects = List<Effect>(), weights = List<F64?>.filled(factors.size, none)
   for at, shrunk in by_factor {
@@ -66,12 +66,12 @@ pub fn Selection.shares(self) -> List<List<Int>> {
 }
 
 // Returns each factor's elementary effects, divided by `headroom`.
-fn shrunk_effects(factors: [Factor], trials: [Trial]) -> List<List<F64>> {
-  var by_factor = List.filled(factors.size, List<F64>())
+fn shrunk_effects(factors: Size, trials: [Trial]) -> List<List<F64>> {
+  var by_factor = List.filled(factors, List<F64>())
   for trial in trials {
     for slot, at in trial.factors {
       change = trial.outputs[slot + 1] / headroom - trial.outputs[0] / headroom
-      by_factor[at].push(change / trial.block.step(factors[at].axes))
+      by_factor[at].push(change / trial.steps[slot])
     }
   }
 

@@ -1,9 +1,8 @@
+import ./sampling { Block }
+
 fn trial(base: [F64], moved: [F64], outputs: [F64], unit: F64) -> Trial {
-  Trial {
-    block: Block { base, moved },
-    factors: [0, 1],
-    outputs: outputs.map(output => output * unit),
-  }
+  steps = factors.map(factor => Block { base, moved }.step(factor.axes))
+  Trial { factors: [0, 1], steps, outputs: outputs.map(output => output * unit) }
 }
 
 const factors: List<Factor> = [
@@ -52,8 +51,7 @@ test "nothing is screened out without evidence" {
 }
 
 test "an output belongs to the factor that its own block moved" {
-  block = Block { base: [0.0, 0.0, 0.0], moved: [0.25, 0.5, 0.5] }
-  trials = List.filled(2, Trial { block, factors: [1], outputs: [1.0, 2.0] })
+  trials = List.filled(2, Trial { factors: [1], steps: [0.5], outputs: [1.0, 2.0] })
   expect screen(factors, trials, 0.05, 2).effects
     == [Effect { name: "pair", mu_star: 2.0, mu: none, sigma: none }]
 }

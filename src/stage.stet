@@ -57,12 +57,13 @@ pub fn Plan.run(self, id: Int, space: Space, randomness: Randomness) -> Run {
   Run { id, method: @method, values: space.values_at(positions) }
 }
 
-// Puts each complete block's points beside its outputs.
+// Puts each complete block's steps beside its outputs.
 pub fn Plan.trials(self, blocks: [Complete], randomness: Randomness) -> List<Trial> {
-  blocks.map(found => Trial {
-    block: @points(found.block, randomness),
-    factors: @factors_in(found.block),
-    outputs: found.outputs,
+  blocks.map(found => {
+    points = @points(found.block, randomness)
+    factors = @factors_in(found.block)
+    steps = factors.map(factor => points.step(@moves[1 + factor]))
+    Trial { factors, steps, outputs: found.outputs }
   })
 }
 

@@ -73,6 +73,9 @@ test "failures that repeat with the ids neither hide an input nor link one" {
 
   expect report.screening.size == 30 and report.linked_to_failures.is_empty()
   expect report.shares.map(share => share.name) == ["x29", "x28", "x27"]
+  for at, slope in [3.0, 2.0, 1.0, 0.0] {
+    expect report.screening[at].mu is some(mu) and mu.is_near(slope, 1e-9)
+  }
 }
 
 type InputCount = Int where 1 <= it <= 40
