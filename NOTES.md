@@ -7,8 +7,9 @@
   input against the rest.
 
 ## Rules that must always hold
-1. I'm never asked for more runs than my budget, over both stages together.
-2. I get the same answer whatever order my results come back in.
+1. However many runs fail, I'm never asked for more than my budget, over both stages together.
+2. I get the same answer whatever order my results come back in. Apart from its list of failed runs,
+   that holds for any size of batch too, whether or not I evaluate the rest of a lost block.
 3. When a run fails, nothing from its block is used, no other block is lost, and I'm told.
 4. An input is called negligible, or safe to hold fixed, only when the upper end of its total effect
    is below my threshold. Screening alone never decides that.
@@ -35,7 +36,7 @@
   quarter of the threshold, as a fraction of all of them. It never removes just one input or group.
 - If the budget can't give 64 blocks to all that passed screening, the weakest are screened out too.
   So they are if fewer than 50 blocks would be expected to survive, with each run failing at the
-  rate that screening's lost blocks suggest. The strongest always keeps its share.
+  rate that screening's lost blocks suggest. At least one always keeps its own share.
 - If fewer than 2 screening blocks survive, only the budget screens inputs out, last listed first.
 - An input that no surviving screening block moved isn't taken to be weak. If shares run short, it
   comes after the strong inputs. One that a single block moved is judged by it, but is left out of

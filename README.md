@@ -174,8 +174,9 @@ These hold for every call that returns. That no call panics isn't proved.
   for the Ishigami, G and borehole functions, and for the skewed models above.
 - That screening moves every input about equally often, and pairs each block's outputs with that
   block's own inputs and steps.
-- Which inputs are linked to failures, and how many failures a study bears (test/failures.stet). The
-  exact test is compared with a count of every case, on small stages.
+- Which inputs are linked to failures, and how many failures a study bears. test/failures.stet and
+  tests/scattered.tests check some of the figures above. The exact test is compared with a count of
+  every case, on small stages.
 - That groups move together, that each input is in exactly one share, and that a share has the right
   inputs' names. These are tried on generated inputs and groups.
 - That a good setup is accepted, that enough random numbers are asked for, and that a study finishes

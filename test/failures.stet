@@ -1,4 +1,4 @@
-// Counts reports and links in many studies whose runs fail. README.md gives these figures.
+// Counts reports and links in many studies whose runs fail.
 import random
 import sensitivity { EstimateError, Input, Report, Setup, Study }
 
