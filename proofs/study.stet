@@ -21,9 +21,7 @@ pub proof fn same_findings(a: Study, b: Study) {
     same_complete_blocks(a.screening.ledger, b.screening.ledger, x.screened, y.screened)
     prove identical(x.selection, y.selection) and identical(x.stage.plan, y.stage.plan)
     done_ledgers_agree(x.stage.ledger, y.stage.ledger)
-    same_evidence(a.screening.ledger, b.screening.ledger)
-    same_evidence(x.stage.ledger, y.stage.ledger)
-    same_bases(x.stage.ledger, y.stage.ledger)
+    same_but_for_failures(a, b)
   }
 }
 
@@ -41,12 +39,31 @@ pub proof fn same_report(a: Study, b: Study) {
   same_progress(a.screening.ledger, b.screening.ledger)
   if a.measuring is some(x) and b.measuring is some(y) {
     same_complete_blocks(a.screening.ledger, b.screening.ledger, x.screened, y.screened)
-    prove identical(x.selection, y.selection) and identical(x.stage.plan, y.stage.plan)
     same_progress(x.stage.ledger, y.stage.ledger)
+    same_but_for_failures(a, b)
+    same_failures(a, b, a.failures(), b.failures())
+  }
+}
+
+proof fn same_but_for_failures(a: Study, b: Study) {
+  require a.has_start_of(b), a.is_done(), b.is_done()
+  require ledgers_agree(a.screening.ledger, b.screening.ledger)
+  require a.measuring is some(x)
+    and b.measuring is some(y)
+    and identical((x.selection, x.stage.plan), (y.selection, y.stage.plan))
+    and ledgers_agree(x.stage.ledger, y.stage.ledger)
+
+  claim a.has_report() == b.has_report()
+  claim if a.report() returns first {
+    if b.report() returns second {
+      identical(first, Report { ..second, failures: first.failures })
+    }
+  }
+
+  if a.measuring is some(x) and b.measuring is some(y) {
     same_evidence(a.screening.ledger, b.screening.ledger)
     same_evidence(x.stage.ledger, y.stage.ledger)
     same_bases(x.stage.ledger, y.stage.ledger)
-    same_failures(a, b, a.failures(), b.failures())
   }
 }
 
@@ -115,8 +132,6 @@ proof fn same_complete_blocks(a: Ledger, b: Ledger, of_a: [Complete], of_b: [Com
   require ledgers_agree(a, b), a.are_complete_blocks(of_a), b.are_complete_blocks(of_b)
 
   claim identical(of_a, of_b)
-
-  prove every block in 0..a.layout.blocks { a.is_complete(block) == b.is_complete(block) }
 
   filter_same(
     range_list(0, a.layout.blocks),
