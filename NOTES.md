@@ -1,10 +1,9 @@
 # Notes
 
 ## Open questions
-- **What should a study do when every screening block is lost?** That gives no rate of failure, so
-  it's taken for an outage, and the study measures as many inputs as the budget allows. If about
-  half of all runs really fail, that costs the report. The alternative is to measure only the first
-  input against the rest.
+- **Should a study that has no report still name its untried choices?** If only a flood moves the
+  output, and it never comes up, `report` fails with `:no_variation`, and nothing says that the flood
+  was missed. A call like `failures()`, which works without a report, could say so.
 
 ## Rules that must always hold
 1. However many runs fail, I'm never asked for more than my budget, over both stages together.
@@ -13,14 +12,28 @@
 3. When a run fails, nothing from its block is used, no other block is lost, and I'm told.
 4. An input is called negligible, or safe to hold fixed, only when the upper end of its total effect
    is below my threshold. Screening alone never decides that.
-5. My model is never given a value outside an input's range, and a group always moves together.
+5. Whatever my random numbers are, my model only gets finite values inside each range, and for
+   choices, exactly a value that I listed. A group always moves together.
 6. The shares are right: an interval holds the true share about as often as it says. The exception
    is a rare extreme that every run misses, which is a limit of the budget.
 7. An input that's linked to failures, or is in a group with one, is never called safe to hold
    fixed.
+8. An input with an untried choice, or in a group with one, is never called safe to hold fixed.
+9. A setup that was written before inputs had distributions works unchanged, with exactly the same
+   runs and printed report.
 
 ## Other rules
-- An input is spread evenly over its range.
+- Lockstep, screening's steps and the parts for a link all go by percentiles. Choices count from the
+  lowest value up, and a percentile that's just between two gives the lower. So an input with
+  choices may be moved, alone or with its group, and keep its value.
+- An end of a range that's left out is infinite, so a log-normal has to give its low end. Every
+  range has to hold a finite number.
+- Choices may be given a range, and one that's outside it is refused. 0 and -0 are the same choice.
+- For a normal or a log-normal, a random number within 2^-53 of 0 or 1 counts as that far from it,
+  which is 8.2 standard deviations out if nothing is cut off. A value that's too large for a float
+  is given as the largest one.
+- In a median of choices, weights that miss half of their sum only by rounding count as reaching it.
+  So with 0.3, 0.1 and 0.2, it's the first.
 - A group's members have independent values, are always changed in the same run, and get one share.
   With `in_lockstep`, they also rise and fall as one.
 - The user's random numbers may be a seed, or the numbers themselves.
@@ -37,6 +50,8 @@
 - If the budget can't give 64 blocks to all that passed screening, the weakest are screened out too.
   So they are if fewer than 50 blocks would be expected to survive, with each run failing at the
   rate that screening's lost blocks suggest. At least one always keeps its own share.
+- Losing every screening block is an outage, and not a rate of failure. The study then measures as
+  many inputs as the budget allows.
 - If fewer than 2 screening blocks survive, only the budget screens inputs out, last listed first.
 - An input that no surviving screening block moved isn't taken to be weak. If shares run short, it
   comes after the strong inputs. One that a single block moved is judged by it, but is left out of
@@ -55,8 +70,9 @@
   own effects and interactions, the same goes for those blocks' last runs.
 - Shares are ranked by their total's estimate. Estimates are kept to 0 <= own <= total <= 1, and the
   interactions are the difference.
-- Inputs in lockstep are linked to failures together. An input whose range is a single point is
-  never linked.
-- A share whose inputs are all kept from being fixed by a link uses up none of the threshold.
+- Inputs in lockstep are linked to failures together. An input with only one possible value is never
+  linked.
+- A share whose inputs are all kept from being fixed by a link or an untried choice uses up none of
+  the threshold.
 - A range may be a single point. No two inputs or groups share a name, and an input is in at most
   one group.
