@@ -8,6 +8,7 @@ pub module
 part proofs/study
 
 import ./src/budget
+import ./src/distribution
 import ./src/ledger { Complete, Ledger }
 import ./src/links
 import ./src/morris { Selection }
@@ -19,6 +20,7 @@ import ./src/space { Space }
 import ./src/stage { Plan, Stage }
 
 pub type Input = space.Input
+pub type Distribution = distribution.Distribution
 pub type Group = space.Group
 pub type Randomness = sampling.Randomness
 pub type Run = stage.Run
@@ -33,6 +35,7 @@ pub type Interval = sobol.Interval
 pub type Effect = morris.Effect
 
 pub type InputError = space.InputError
+pub type Flaw = distribution.Flaw
 pub type RandomnessError = sampling.RandomnessError
 pub type RunError = ledger.RunError
 pub type EstimateError = sobol.EstimateError
@@ -129,10 +132,10 @@ pub fn Study.pending(self, from: Int = 0, limit: Size = 1 << 56) -> List<Run> {
   // Each is the run that its id stands for, and has no outcome yet.
   claim every run in result { identical(run, @run(run.id)) and @outcome(run.id) is none }
 
-  // The model is never given a value outside an input's range.
+  // The model is only given finite values inside each input's range.
   claim every run in result {
     run.values.size == @setup.inputs.size
-      and every at, input in @setup.inputs { input.low <= run.values[at] <= input.high }
+      and every at, input in @setup.inputs { input.allows(run.values[at]) }
   }
 
   // A batch keeps to `from` and `limit`, and passes over no run that's needed.

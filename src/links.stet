@@ -1,4 +1,4 @@
-// Finds the inputs that are linked to failures, by where in their ranges the lost blocks are.
+// Finds the inputs that are linked to failures, by the percentiles at which blocks are lost.
 //
 // A block *touches* a part of an axis if either of its two points is there. Which of its runs
 // failed is ignored, since that depends on the order in which they were evaluated.

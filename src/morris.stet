@@ -1,7 +1,7 @@
 // Morris screening, which decides from a few blocks which factors are worth a share of their own.
 //
 // A factor's *elementary effect* in a block is the change in the output when it moves, divided by
-// the fraction of its range that it moved.
+// the fraction of its probability that it moved across.
 
 import ./scale { Scale }
 import ./space { Factor }

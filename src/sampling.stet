@@ -52,7 +52,7 @@ internal fn Randomness.screening_block(self, index: Size, axes: Size) -> Block {
   Block { base, moved: List.filled_by(axes, axis => step_from(base[axis], moved[axis])) }
 }
 
-// Steps a quarter to three quarters of the range, and wraps around at its end. The usual grid of
+// Steps a quarter to three quarters of the axis, and wraps around at its end. The usual grid of
 // levels would miss an effect that repeats with the grid, and would run the model at its extremes.
 fn step_from(position: F64, chance: F64) -> F64 {
   ahead = position + 0.25 + 0.5 * chance

@@ -1,18 +1,22 @@
 // The model's inputs and their groups, checked and arranged for sampling.
 //
 // A *factor* is what gets a share: a group, or an input that's in no group. An *axis* is one random
-// position from 0 to 1. Each input has its own axis, except that a lockstep group shares one.
+// position from 0 to 1, which is a percentile of an input's distribution. Each input has its own
+// axis, except that a lockstep group shares one.
 
-// An uncertain input, which is equally likely to be anywhere from low to high.
-pub data Input { name: Text, low: F64, high: F64 }
+import ./distribution { Distribution, Flaw, Quantiles }
+
+// An uncertain input, whose values are from low to high.
+pub data Input { name: Text, low: F64, high: F64, distribution: Distribution = :even }
 
 // Inputs that are always changed in the same run, and get one share between them. In lockstep they
-// are also all at the same fraction of their ranges. Otherwise their values are independent.
+// are also all at the same percentile. Otherwise their values are independent.
 pub data Group { name: Text, members: List<Text>, in_lockstep: Bool = false }
 
 pub type InputError =
   | no_inputs
   | bad_range(input: Text)
+  | bad_distribution(input: Text, flaw: Flaw)
   | repeated_name(name: Text)
   | empty_group(group: Text)
   | unknown_member(group: Text, member: Text)
@@ -23,6 +27,7 @@ InputError is Shown {
     match self {
       :no_inputs => "a study needs at least one input"
       :bad_range(input) => "the range of {input} must be finite, with its low end first"
+      :bad_distribution(input, flaw) => "{input} has a bad distribution: {flaw}"
       :repeated_name(name) => "more than one input or group is named {name}"
       :empty_group(group) => "the group {group} has no members"
       :unknown_member(group, member) => "the group {group} lists {member}, which isn't an input"
@@ -39,12 +44,14 @@ pub type Space {
   pub readonly factors: List<Factor>,
   pub readonly axis_count: Size,
   axis_of_input: List<Int>,
+  quantiles: List<Quantiles>,
 }
-  claim every input in @inputs { input.has_range() }
+  claim @quantiles.size == @inputs.size
+  claim every at, input in @inputs { input.allows_all(@quantiles[at]) }
 
 pub fn Space.new(inputs: [Input], groups: [Group]) -> Space fails InputError {
   if inputs.is_empty() { fail :no_inputs }
-  if inputs.first_where(input => not input.has_range()) is some(bad) { fail :bad_range(bad.name) }
+  quantiles = inputs.map(input => input.quantiles())
   check_names(inputs, groups)
   group_of = groups_by_member(inputs, groups)
 
@@ -63,7 +70,7 @@ pub fn Space.new(inputs: [Input], groups: [Group]) -> Space fails InputError {
     axis_of_input.push(factor.axes[factor.axes.size - 1])
   }
 
-  Space { inputs, factors: factors.values(), axis_count, axis_of_input }
+  Space { inputs, factors: factors.values(), axis_count, axis_of_input, quantiles }
 }
 
 // Turns a position on each axis into a value for each input.
@@ -71,16 +78,16 @@ pub fn Space.values_at(self, positions: [F64]) -> List<F64> {
   require positions.size == @axis_count
 
   claim result.size == @inputs.size
-  claim every at, value in result { @inputs[at].low <= value <= @inputs[at].high }
+  claim every at, value in result { @inputs[at].allows(value) }
 
-  List.filled_by(@inputs.size, at => @inputs[at].value_at(positions[@axis_of_input[at]]))
+  List.filled_by(@inputs.size, at => @quantiles[at].at(positions[@axis_of_input[at]]))
 }
 
-// Returns the name and the axis of each input whose range is more than a point.
+// Returns the name and the axis of each input that has more than one possible value.
 pub fn Space.varying_inputs(self) -> List<(Text, Int)> {
   var varying = List<(Text, Int)>()
   for at, input in @inputs {
-    if input.low < input.high { varying.push((input.name, @axis_of_input[at])) }
+    if @quantiles[at].varies() { varying.push((input.name, @axis_of_input[at])) }
   }
 
   varying
@@ -102,13 +109,11 @@ pub fn with_their_groups(inputs: [Text], groups: [Group]) -> Set<Text> {
 
 fn Input.has_range(self) -> Bool { @low.is_finite() and @high.is_finite() and @low <= @high }
 
-fn Input.value_at(self, position: F64) -> F64 {
-  require @has_range(), 0.0 <= position <= 1.0
+fn Input.quantiles(self) -> Quantiles fails InputError {
+  claim if succeeds { @allows_all(result) }
 
-  claim @low <= result <= @high
-
-  // `high - low` could overflow. The clamp only undoes rounding.
-  (@low * (1.0 - position) + @high * position).clamp(@low, @high)
+  if not @has_range() { fail :bad_range(@name) }
+  Quantiles.new(@distribution, @low, @high) catch flaw { fail :bad_distribution(@name, flaw) }
 }
 
 // A report names inputs and groups side by side, so they can't share a name either.
@@ -134,4 +139,11 @@ fn groups_by_member(inputs: [Input], groups: [Group]) -> Map<Text, Int> fails In
   }
 
   group_of
+}
+
+// Whether the model may be given this value.
+pub spec fn Input.allows(self, value: F64) -> Bool { value.is_finite() and @low <= value <= @high }
+
+spec fn Input.allows_all(self, quantiles: Quantiles) -> Bool {
+  @low <= quantiles.low and quantiles.high <= @high
 }

@@ -9,6 +9,12 @@ pub fn unit_setup(inputs: Size, budget: Int, seed: Int = 1) -> Setup {
   }
 }
 
+pub fn even(name: Str) -> Input { Input { name, low: 0.0, high: 1.0 } }
+
+pub fn setup_of(inputs: [Input], budget: Int, seed: Int = 1) -> Setup {
+  Setup { inputs, budget, randomness: :seed(seed) }
+}
+
 // Evaluates every run that's handed out, and returns them all.
 pub fn run_all(edit study: Study, model: fn(Run) -> Outcome) -> List<Run> {
   var asked = List<Run>()
