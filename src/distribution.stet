@@ -1,19 +1,45 @@
 // Checks an input's distribution, and finds its value at any percentile.
 
+import ./normal { Normal }
 import ./scale { Scale }
 
-// How an input's values are spread over its range.
-pub type Distribution = even | log_uniform | triangular(peak: F64)
+// How an input's values are spread over its range. A normal or a log-normal is cut off there, and
+// rescaled.
+pub type Distribution =
+  | even
+  | log_uniform
+  | triangular(peak: F64)
+  | normal(mean: F64, deviation: F64)
+  // These are the mean and the standard deviation of its natural logarithm.
+  | log_normal(mean: F64, deviation: F64)
+
+pub fn Distribution.needs_finite_range(self) -> Bool {
+  match self {
+    :even | :log_uniform | :triangular(_) => true
+    :normal(_, _) | :log_normal(_, _) => false
+  }
+}
 
 // What's wrong with a distribution.
-pub type Flaw = empty_range | range_not_positive | bad_peak
+pub type Flaw =
+  | empty_range
+  | range_not_positive
+  | range_negative
+  | range_too_far_out
+  | bad_peak
+  | bad_mean
+  | bad_deviation
 
 Flaw is Shown {
   fn text(self) -> Text {
     match self {
       :empty_range => "its range must have its low end first, and hold a finite number"
       :range_not_positive => "its range must be above 0"
+      :range_negative => "its range must start at 0 or above, and end above 0"
+      :range_too_far_out => "its range is wholly beyond {normal.furthest_range} standard deviations"
       :bad_peak => "its peak must be in its range"
+      :bad_mean => "its mean must be finite"
+      :bad_deviation => "its standard deviation must be finite, and above 0"
     }
   }
 }
@@ -22,15 +48,21 @@ Flaw is Shown {
 pub type Quantiles { pub readonly low: F64, pub readonly high: F64, shape: Shape }
   claim @low.is_finite() and @high.is_finite() and @low <= @high
 
-type Shape = even | log_uniform | triangular(below_peak: F64)
+type Shape =
+  | even
+  | log_uniform
+  | triangular(below_peak: F64)
+  | normal(Normal)
+  | log_normal(logarithm: Normal)
 
 pub fn Quantiles.new(distribution: Distribution, low: F64, high: F64) -> Quantiles fails Flaw {
-  require low.is_finite() and high.is_finite()
+  require if distribution.needs_finite_range() { low.is_finite() and high.is_finite() }
 
   claim if succeeds { low <= result.low and result.high <= high }
 
-  if not (low <= high) { fail :empty_range }
-  Quantiles { low, high, shape: Shape.new(distribution, low, high) }
+  (lowest, highest) = (max(low, -F64.max_value()), min(high, F64.max_value()))
+  if not (lowest <= highest) { fail :empty_range }
+  Quantiles { low: lowest, high: highest, shape: Shape.new(distribution, low, high) }
 }
 
 fn Shape.new(distribution: Distribution, low: F64, high: F64) -> Shape fails Flaw {
@@ -41,7 +73,24 @@ fn Shape.new(distribution: Distribution, low: F64, high: F64) -> Shape fails Fla
       if not (low <= peak <= high) { fail :bad_peak }
       if low == high { :even } else { :triangular(fraction_of(low, high, peak)) }
     }
+    :normal(mean, deviation) => {
+      bell = checked_normal(mean, deviation, low, high)
+      if bell.is_flat() { :even } else { :normal(bell) }
+    }
+    :log_normal(mean, deviation) => {
+      if low < 0.0 or high <= 0.0 { fail :range_negative }
+      logarithm = checked_normal(mean, deviation, low.ln(), high.ln())
+      if logarithm.is_flat() { :log_uniform } else { :log_normal(logarithm) }
+    }
   }
+}
+
+fn checked_normal(mean: F64, deviation: F64, low: F64, high: F64) -> Normal fails Flaw {
+  if not mean.is_finite() { fail :bad_mean }
+  if not (0.0 < deviation < F64.infinity()) { fail :bad_deviation }
+  bell = Normal.new(mean, deviation, low, high)
+  if bell.is_too_far_out() { fail :range_too_far_out }
+  bell
 }
 
 // Returns the value that has this fraction of the probability below it.
@@ -54,11 +103,13 @@ pub fn Quantiles.at(self, position: F64) -> F64 {
     :even => between(@low, @high, position)
     :log_uniform => @low.pow(1.0 - position) * @high.pow(position)
     :triangular(below_peak) => between(@low, @high, triangle_at(below_peak, position))
+    :normal(bell) => bell.at(position)
+    :log_normal(logarithm) => logarithm.at(position).exp()
   }
 
   if value.is_nan() { panic("a distribution has a value at every position") }
 
-  // The clamp only undoes rounding.
+  // The clamp only undoes rounding, which takes a value that's too large for a float to infinity.
   value.clamp(@low, @high)
 }
 

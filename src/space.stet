@@ -6,8 +6,13 @@
 
 import ./distribution { Distribution, Flaw, Quantiles }
 
-// An uncertain input, whose values are from low to high.
-pub data Input { name: Text, low: F64, high: F64, distribution: Distribution = :even }
+// An uncertain input, whose values are from low to high. An end that's left out is infinite.
+pub data Input {
+  name: Text,
+  low: F64 = -F64.infinity(),
+  high: F64 = F64.infinity(),
+  distribution: Distribution = :even,
+}
 
 // Inputs that are always changed in the same run, and get one share between them. In lockstep they
 // are also all at the same percentile. Otherwise their values are independent.
@@ -112,7 +117,7 @@ fn Input.has_range(self) -> Bool { @low.is_finite() and @high.is_finite() and @l
 fn Input.quantiles(self) -> Quantiles fails InputError {
   claim if succeeds { @allows_all(result) }
 
-  if not @has_range() { fail :bad_range(@name) }
+  if @distribution.needs_finite_range() and not @has_range() { fail :bad_range(@name) }
   Quantiles.new(@distribution, @low, @high) catch flaw { fail :bad_distribution(@name, flaw) }
 }
 

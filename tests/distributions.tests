@@ -1,6 +1,6 @@
 // Runs whole studies of inputs that aren't spread evenly.
-import sensitivity { Distribution, Flaw, Input, InputError, Study }
-import ./helpers { even, report_of, setup_of }
+import sensitivity { Distribution, Input, InputError, Study }
+import ./helpers { even, report_of, run_all, setup_of, two_matter }
 
 const infinity = F64.infinity()
 const nan = F64.nan()
@@ -39,4 +39,50 @@ test "most distributions need a finite range" {
 test "a refusal says which input is wrong, and how" {
   expect "{InputError.bad_distribution("depth", :bad_peak)}"
     == "depth has a bad distribution: its peak must be in its range"
+}
+
+test "a bad normal or log-normal is refused" {
+  for deviation in [0.0, -1.0, infinity, nan] {
+    expect study_of(:normal(0.0, deviation)) fails :bad_distribution("x", :bad_deviation)
+    expect study_of(:log_normal(0.0, deviation), 0.0) fails :bad_distribution("x", :bad_deviation)
+  }
+
+  for mean in [nan, infinity, -infinity] {
+    expect study_of(:normal(mean, 1.0)) fails :bad_distribution("x", :bad_mean)
+    expect study_of(:log_normal(mean, 1.0), 0.0) fails :bad_distribution("x", :bad_mean)
+  }
+}
+
+test "a bad range for a normal or a log-normal is refused" {
+  for (low, high) in [(-1.0, 1.0), (0.0, 0.0), (-infinity, infinity)] {
+    expect study_of(:log_normal(0.0, 1.0), low, high) fails :bad_distribution("x", :range_negative)
+  }
+
+  for (low, high) in [
+    (2.0, 1.0),
+    (nan, 1.0),
+    (1.0, nan),
+    (infinity, infinity),
+    (-infinity, -infinity),
+  ] {
+    expect study_of(:normal(0.0, 1.0), low, high) fails :bad_distribution("x", :empty_range)
+  }
+
+  for (low, high) in [(36.0, infinity), (-41.0, -40.0)] {
+    expect study_of(:normal(0.0, 1.0), low, high) fails :bad_distribution("x", :range_too_far_out)
+  }
+}
+
+test "a range may start 30 standard deviations out" {
+  expect study_of(:normal(0.0, 0.1), low: 3.0).pending().all(run => 3.0 < run.values[1] < 3.1)
+  expect study_of(:log_normal(0.0, 0.1), 0.0, (-3.0).exp())
+    .pending()
+    .all(run => -3.1 < run.values[1].ln() < -3.0)
+}
+
+test "a range that's a single point always gives it" {
+  distribution =
+    each(Distribution.normal(0.0, 1.0), :log_normal(0.0, 1.0), :log_uniform, :triangular(3.0))
+  var study = study_of(distribution, 3.0, 3.0)
+  expect run_all(edit study, two_matter).all(run => run.values[1] == 3.0)
 }
