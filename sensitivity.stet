@@ -8,6 +8,7 @@ pub module
 part proofs/study
 
 import ./src/budget
+import ./src/choices
 import ./src/distribution
 import ./src/ledger { Complete, Ledger }
 import ./src/links
@@ -21,6 +22,7 @@ import ./src/stage { Plan, Stage }
 
 pub type Input = space.Input
 pub type Distribution = distribution.Distribution
+pub type Choice = choices.Choice
 pub type Group = space.Group
 pub type Randomness = sampling.Randomness
 pub type Run = stage.Run

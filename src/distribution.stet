@@ -1,5 +1,6 @@
 // Checks an input's distribution, and finds its value at any percentile.
 
+import ./choices { Choice, Choices }
 import ./normal { Normal }
 import ./scale { Scale }
 
@@ -12,11 +13,12 @@ pub type Distribution =
   | normal(mean: F64, deviation: F64)
   // These are the mean and the standard deviation of its natural logarithm.
   | log_normal(mean: F64, deviation: F64)
+  | choices(List<Choice>)
 
 pub fn Distribution.needs_finite_range(self) -> Bool {
   match self {
     :even | :log_uniform | :triangular(_) => true
-    :normal(_, _) | :log_normal(_, _) => false
+    :normal(_, _) | :log_normal(_, _) | :choices(_) => false
   }
 }
 
@@ -29,6 +31,10 @@ pub type Flaw =
   | bad_peak
   | bad_mean
   | bad_deviation
+  | no_choices
+  | bad_choice(value: F64)
+  | repeated_choice(value: F64)
+  | bad_weight(choice: F64)
 
 Flaw is Shown {
   fn text(self) -> Text {
@@ -40,6 +46,10 @@ Flaw is Shown {
       :bad_peak => "its peak must be in its range"
       :bad_mean => "its mean must be finite"
       :bad_deviation => "its standard deviation must be finite, and above 0"
+      :no_choices => "it has no choices"
+      :bad_choice(value) => "its choice {value} must be finite, and in its range if it has one"
+      :repeated_choice(value) => "its choice {value} is listed more than once"
+      :bad_weight(choice) => "the weight of its choice {choice} must be finite, and above 0"
     }
   }
 }
@@ -54,6 +64,7 @@ type Shape =
   | triangular(below_peak: F64)
   | normal(Normal)
   | log_normal(logarithm: Normal)
+  | choices(Choices)
 
 pub fn Quantiles.new(distribution: Distribution, low: F64, high: F64) -> Quantiles fails Flaw {
   require if distribution.needs_finite_range() { low.is_finite() and high.is_finite() }
@@ -82,6 +93,7 @@ fn Shape.new(distribution: Distribution, low: F64, high: F64) -> Shape fails Fla
       logarithm = checked_normal(mean, deviation, low.ln(), high.ln())
       if logarithm.is_flat() { :log_uniform } else { :log_normal(logarithm) }
     }
+    :choices(listed) => :choices(checked_choices(listed, low, high))
   }
 }
 
@@ -91,6 +103,21 @@ fn checked_normal(mean: F64, deviation: F64, low: F64, high: F64) -> Normal fail
   bell = Normal.new(mean, deviation, low, high)
   if bell.is_too_far_out() { fail :range_too_far_out }
   bell
+}
+
+fn checked_choices(listed: [Choice], low: F64, high: F64) -> Choices fails Flaw {
+  if listed.is_empty() { fail :no_choices }
+  for Choice { value, weight } in listed {
+    if not (value.is_finite() and low <= value <= high) { fail :bad_choice(value) }
+    if not (0.0 < weight < F64.infinity()) { fail :bad_weight(value) }
+  }
+
+  rising = Choices.new(listed)
+  for at in 1..rising.values.size {
+    if rising.values[at - 1] == rising.values[at] { fail :repeated_choice(rising.values[at]) }
+  }
+
+  rising
 }
 
 // Returns the value that has this fraction of the probability below it.
@@ -105,6 +132,7 @@ pub fn Quantiles.at(self, position: F64) -> F64 {
     :triangular(below_peak) => between(@low, @high, triangle_at(below_peak, position))
     :normal(bell) => bell.at(position)
     :log_normal(logarithm) => logarithm.at(position).exp()
+    :choices(listed) => return listed.at(position)
   }
 
   if value.is_nan() { panic("a distribution has a value at every position") }

@@ -1,5 +1,5 @@
-// Brings outputs to below 1 in size, so that their squares neither overflow nor vanish, whatever
-// their unit. A scale is a power of two, and so it doesn't round them.
+// Brings numbers to below 1 in size, so that their sums and squares neither overflow nor vanish,
+// whatever their unit. A scale is a power of two, and so it doesn't round them.
 
 pub type Scale { exponent: Int }
 

@@ -1,4 +1,4 @@
-import sensitivity { Input, Outcome, Report, Run, Setup, Study }
+import sensitivity { Choice, Input, Outcome, Report, Run, Setup, Study }
 
 // Its inputs are named x0, x1 and so on, and each goes from 0 to 1.
 pub fn unit_setup(inputs: Size, budget: Int, seed: Int = 1) -> Setup {
@@ -10,6 +10,11 @@ pub fn unit_setup(inputs: Size, budget: Int, seed: Int = 1) -> Setup {
 }
 
 pub fn even(name: Str) -> Input { Input { name, low: 0.0, high: 1.0 } }
+
+// Each pair is a value and its weight.
+pub fn one_of(name: Str, pairs: [(F64, F64)]) -> Input {
+  Input { name, distribution: :choices(pairs.map(((value, weight)) => Choice { value, weight })) }
+}
 
 pub fn setup_of(inputs: [Input], budget: Int, seed: Int = 1) -> Setup {
   Setup { inputs, budget, randomness: :seed(seed) }

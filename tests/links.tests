@@ -1,6 +1,6 @@
 // Runs whole studies of models that fail in one part of an input's range.
 import sensitivity { Group, Input, Outcome, Report, Run, Setup, Study }
-import ./helpers { report_of, unit_setup }
+import ./helpers { one_of, report_of, unit_setup }
 
 // Each letter names an input that goes from 0 to 1.
 fn lettered(letters: Str, budget: Int, seed: Int) -> Setup {
@@ -99,6 +99,24 @@ test "inputs in lockstep are linked together, unless a range is a single point" 
   setup.inputs[2].high = 0.0
   setup.groups.push(Group { name: "three", members: ["e", "d", "c"], in_lockstep: true })
   expect report_of(setup, fails_at_high_e).linked_to_failures == ["d", "e"]
+}
+
+test "an input with one possible value isn't linked, whatever its distribution" {
+  var setup = lettered("abcdef", 3000, 1)
+  setup.inputs[2] = one_of("c", [(3.0, 1.0)])
+  setup.inputs[3] = Input { name: "d", low: 3.0, high: 3.0, distribution: :normal(0.0, 1.0) }
+  setup.inputs[5] = one_of("f", [(1.0, 1.0), (2.0, 1.0)])
+  setup.groups.push(Group { name: "four", members: ["c", "d", "e", "f"], in_lockstep: true })
+  expect report_of(setup, fails_at_high_e).linked_to_failures == ["e", "f"]
+}
+
+test "a link goes by percentiles, and not by values" {
+  plain = lettered("abcde", 3000, each(1..=20))
+  var skewed = copy plain
+  skewed.inputs[4] = Input { name: "e", low: 1.0, high: 1e10, distribution: :log_uniform }
+  expected = report_of(plain, run => fails_if(run.values[4] < 0.2, run))
+  report = report_of(skewed, run => fails_if(run.values[4] < 100.0, run))
+  expect report.linked_to_failures.has("e") and "{report}" == "{expected}"
 }
 
 test "links don't depend on which runs of a lost block are evaluated" {

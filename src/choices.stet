@@ -1,0 +1,26 @@
+// A distribution over listed values.
+
+import ./scale { Scale }
+
+// A value whose chance is in proportion to its weight.
+pub data Choice { value: F64, weight: F64 }
+
+// The values are from the lowest up. Each one's weight so far includes its own.
+pub type Choices { pub readonly values: List<F64>, weight_so_far: List<F64> }
+
+// The values have to be finite, and the weights finite and above 0.
+pub fn Choices.new(listed: [Choice]) -> Choices {
+  require not listed.is_empty()
+
+  rising = listed.sorted_by(choice => choice.value)
+  scale = Scale.fitting([rising.map(choice => choice.weight)])
+  var weight_so_far = rising.map(choice => scale.apply(choice.weight))
+  for at in 1..weight_so_far.size { weight_so_far[at] += weight_so_far[at - 1] }
+  Choices { values: rising.map(choice => choice.value), weight_so_far }
+}
+
+// Returns the lowest value at which the weights so far reach this fraction of their sum.
+pub fn Choices.at(self, position: F64) -> F64 {
+  needed = position * @weight_so_far[@weight_so_far.size - 1]
+  @values[@weight_so_far.partition_point(weight => weight < needed)]
+}
