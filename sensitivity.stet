@@ -19,6 +19,7 @@ import ./src/shares
 import ./src/sobol
 import ./src/space { Space }
 import ./src/stage { Plan, Stage }
+import ./src/tried
 
 pub type Input = space.Input
 pub type Distribution = distribution.Distribution
@@ -31,6 +32,7 @@ pub type Outcome = ledger.Outcome
 
 pub type Report = report.Report
 pub type Failure = report.Failure
+pub type Untried = tried.Untried
 pub type Share = shares.Share
 pub type Verdict = shares.Verdict
 pub type Interval = sobol.Interval
@@ -245,7 +247,7 @@ pub fn Study.report(self) -> Report fails Unfinished | EstimateError {
   }
 
   claim if succeeds {
-    ruled_out = space.with_their_groups(result.linked_to_failures, @setup.groups)
+    ruled_out = barred_by(result.linked_to_failures, result.untried_choices, @setup.groups)
     fixable = result.all_shares().map(share => shares.without(share, ruled_out))
     shares.stay_below_together(result.safe_to_fix, fixable, threshold)
   }
@@ -302,13 +304,15 @@ pub fn Study.report(self) -> Report fails Unfinished | EstimateError {
   var all = copy ranked
   if screened_out is some(share) { all.push(share) }
   linked = @linked_to_failures(measuring.stage)
-  barred = space.with_their_groups(linked, @setup.groups)
+  untried = @untried_choices(measuring.stage)
+  barred = barred_by(linked, untried, @setup.groups)
 
   Report {
     shares: ranked,
     screened_out,
     safe_to_fix: shares.safe_to_fix(all, barred, @setup.threshold),
     linked_to_failures: linked,
+    untried_choices: untried,
     screening: selection.effects,
     failures: @failures(),
     blocks_planned: measuring.stage.ledger.layout.blocks,
@@ -366,6 +370,15 @@ fn Study.linked_to_failures(self, second: Stage) -> List<Text> {
     second.plan.tally(second.ledger.losses(), @setup.randomness),
     @setup.confidence,
   )
+}
+
+fn Study.untried_choices(self, second: Stage) -> List<Untried> {
+  second.plan.tried(second.ledger.losses(), @space, @setup.randomness).missing(@setup.inputs)
+}
+
+// Returns the inputs that can't be called safe to fix, whatever their shares.
+fn barred_by(linked: [Text], untried: [Untried], groups: [Group]) -> Set<Text> {
+  space.with_their_groups(linked + untried.map(missed => missed.input), groups)
 }
 
 fn Study.kept_shares(self, selection: Selection, indices: [sobol.Indices]) -> List<Share> {

@@ -22,6 +22,11 @@ pub fn Distribution.needs_finite_range(self) -> Bool {
   }
 }
 
+// This is empty unless it's a list of choices.
+pub fn Distribution.listed_values(self) -> List<F64> {
+  if self is :choices(listed) { listed.map(choice => choice.value) } else { [] }
+}
+
 // What's wrong with a distribution.
 pub type Flaw =
   | empty_range

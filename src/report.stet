@@ -5,6 +5,7 @@ import ./morris { Effect }
 import ./shares { Share }
 import ./sobol { Interval }
 import ./stage { Run }
+import ./tried { Untried }
 
 // A failed run. None of the `block_size` runs from the id `block_start` on was used.
 pub data Failure { run: Run, reason: Text, block_start: Int, block_size: Int }
@@ -15,10 +16,12 @@ pub data Report {
   // All the other inputs, measured as one. None of them has a larger total effect than this.
   screened_out: Share?,
   // The upper ends of these inputs' total effects add up to less than the threshold. None is linked
-  // to failures, or in a group with one that is.
+  // to failures or has an untried choice, and none is in a group with such an input.
   safe_to_fix: List<Text>,
   // Lost blocks crowd into one part of each of these inputs' ranges. They're in the setup's order.
   linked_to_failures: List<Text> = [],
+  // No run of a surviving block that measures shares had these. They're in the setup's order.
+  untried_choices: List<Untried> = [],
   // The largest mu* comes first. It leaves out any that failures left with fewer than two blocks.
   screening: List<Effect>,
   failures: List<Failure>,
@@ -45,6 +48,10 @@ Report is Shown {
     )
     if not @linked_to_failures.is_empty() {
       lines.push("Linked to failures: {@linked_to_failures.join(", ")}")
+    }
+
+    if not @untried_choices.is_empty() {
+      lines.push("Has untried choices: {@untried_choices.map(untried => untried.input).join(", ")}")
     }
 
     lines.push("The shares rest on {@blocks_used} of {@blocks_planned} blocks.")

@@ -112,6 +112,8 @@ pub fn with_their_groups(inputs: [Text], groups: [Group]) -> Set<Text> {
   Set.of(inputs + their_groups.flat_map(group => group.members))
 }
 
+pub fn Input.has_choices(self) -> Bool { @distribution is :choices(_) }
+
 fn Input.has_range(self) -> Bool { @low.is_finite() and @high.is_finite() and @low <= @high }
 
 fn Input.quantiles(self) -> Quantiles fails InputError {

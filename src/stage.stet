@@ -6,6 +6,7 @@ import ./links { Tally }
 import ./morris { Selection, Trial }
 import ./sampling { Block, Randomness }
 import ./space { Space }
+import ./tried { Tried }
 
 pub type Method = morris | sobol
 
@@ -81,6 +82,20 @@ pub fn Plan.tally(self, losses: [Bool], randomness: Randomness) -> Tally {
   if not losses.has(true) { return tally }
   for block, is_lost in losses { tally.add(@points(block, randomness), is_lost) }
   tally
+}
+
+// Returns the choices that the runs of the surviving blocks have. It's for the measuring stage,
+// where a block's other runs only mix the values of its first and its last.
+pub fn Plan.tried(self, losses: [Bool], space: Space, randomness: Randomness) -> Tried {
+  var found = Tried.new()
+  if not space.inputs.any(input => input.has_choices()) { return found }
+  for block, is_lost in losses {
+    if is_lost { continue }
+    found.add(space.inputs, @run(@layout.start_of(block), space, randomness).values)
+    found.add(space.inputs, @run(@layout.start_of(block + 1) - 1, space, randomness).values)
+  }
+
+  found
 }
 
 fn Plan.points(self, block: Int, randomness: Randomness) -> Block {

@@ -23,6 +23,8 @@ test "each distribution gets its true share of a sum" {
     shares = reports.flat_map(report => report.shares).filter(share => share.name == name)
     expect shares.count(share => share.total.low <= truth <= share.total.high) >= 88
   }
+
+  expect reports.all(report => report.untried_choices.is_empty())
 }
 
 test "random numbers of exactly 0 and 1 give finite values in each range" {
