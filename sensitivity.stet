@@ -32,6 +32,7 @@ pub type Outcome = ledger.Outcome
 
 pub type Report = report.Report
 pub type Failure = report.Failure
+pub type Held = space.Held
 pub type Untried = tried.Untried
 pub type Share = shares.Share
 pub type Verdict = shares.Verdict
@@ -306,11 +307,13 @@ pub fn Study.report(self) -> Report fails Unfinished | EstimateError {
   linked = @linked_to_failures(measuring.stage)
   untried = @untried_choices(measuring.stage)
   barred = barred_by(linked, untried, @setup.groups)
+  safe_to_fix = shares.safe_to_fix(all, barred, @setup.threshold)
 
   Report {
     shares: ranked,
     screened_out,
-    safe_to_fix: shares.safe_to_fix(all, barred, @setup.threshold),
+    safe_to_fix,
+    hold_at: @space.medians(safe_to_fix),
     linked_to_failures: linked,
     untried_choices: untried,
     screening: selection.effects,

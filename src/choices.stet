@@ -24,3 +24,7 @@ pub fn Choices.at(self, position: F64) -> F64 {
   needed = position * @weight_so_far[@weight_so_far.size - 1]
   @values[@weight_so_far.partition_point(weight => weight < needed)]
 }
+
+// Weights such as 0.3, 0.1 and 0.2 reach exactly half on paper, and fall just short in floats. So
+// this allows for the rounding of each.
+pub fn Choices.median(self) -> F64 { @at(0.5 - F64(@values.size) * F64.epsilon() / 2.0) }

@@ -146,6 +146,10 @@ pub fn Quantiles.at(self, position: F64) -> F64 {
   value.clamp(@low, @high)
 }
 
+pub fn Quantiles.median(self) -> F64 {
+  if @shape is :choices(listed) { listed.median() } else { @at(0.5) }
+}
+
 // Whether there's more than one possible value.
 pub fn Quantiles.varies(self) -> Bool { @at(0.0) < @at(1.0) }
 

@@ -4,6 +4,7 @@ import unicode
 import ./morris { Effect }
 import ./shares { Share }
 import ./sobol { Interval }
+import ./space { Held }
 import ./stage { Run }
 import ./tried { Untried }
 
@@ -18,6 +19,8 @@ pub data Report {
   // The upper ends of these inputs' total effects add up to less than the threshold. None is linked
   // to failures or has an untried choice, and none is in a group with such an input.
   safe_to_fix: List<Text>,
+  // The median of each input in `safe_to_fix`, in the same order.
+  hold_at: List<Held> = [],
   // Lost blocks crowd into one part of each of these inputs' ranges. They're in the setup's order.
   linked_to_failures: List<Text> = [],
   // No run of a surviving block that measures shares had these. They're in the setup's order.

@@ -18,6 +18,9 @@ pub data Input {
 // are also all at the same percentile. Otherwise their values are independent.
 pub data Group { name: Text, members: List<Text>, in_lockstep: Bool = false }
 
+// An input, and the value to hold it at.
+pub data Held { input: Text, value: F64 }
+
 pub type InputError =
   | no_inputs
   | bad_range(input: Text)
@@ -96,6 +99,16 @@ pub fn Space.varying_inputs(self) -> List<(Text, Int)> {
   }
 
   varying
+}
+
+// Puts each of these inputs beside its median.
+pub fn Space.medians(self, names: [Text]) -> List<Held> {
+  var index_of = Map<Text, Int>()
+  for at, input in @inputs { index_of[input.name] = at }
+  names.map(name => {
+    at = index_of.get(name) else panic("each name is an input's")
+    Held { input: name, value: @quantiles[at].median() }
+  })
 }
 
 // Returns these inputs, and the other members of their groups.
