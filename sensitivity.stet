@@ -137,7 +137,7 @@ pub fn Study.pending(self, from: Int = 0, limit: Size = 1 << 56) -> List<Run> {
   // Each is the run that its id stands for, and has no outcome yet.
   claim every run in result { identical(run, @run(run.id)) and @outcome(run.id) is none }
 
-  // The model is only given finite values inside each input's range.
+  // The model is only given finite values inside each range, and for choices, listed ones.
   claim every run in result {
     run.values.size == @setup.inputs.size
       and every at, input in @setup.inputs { input.allows(run.values[at]) }

@@ -12,6 +12,8 @@ pub type Choices { pub readonly values: List<F64>, weight_so_far: List<F64> }
 pub fn Choices.new(listed: [Choice]) -> Choices {
   require not listed.is_empty()
 
+  claim every value in result.values { is_listed(value, listed) }
+
   rising = listed.sorted_by(choice => choice.value)
   scale = Scale.fitting([rising.map(choice => choice.weight)])
   var weight_so_far = rising.map(choice => scale.apply(choice.weight))
@@ -21,6 +23,8 @@ pub fn Choices.new(listed: [Choice]) -> Choices {
 
 // Returns the lowest value at which the weights so far reach this fraction of their sum.
 pub fn Choices.at(self, position: F64) -> F64 {
+  claim any value in @values { identical(value, result) }
+
   needed = position * @weight_so_far[@weight_so_far.size - 1]
   @values[@weight_so_far.partition_point(weight => weight < needed)]
 }
@@ -28,3 +32,8 @@ pub fn Choices.at(self, position: F64) -> F64 {
 // Weights such as 0.3, 0.1 and 0.2 reach exactly half on paper, and fall just short in floats. So
 // this allows for the rounding of each.
 pub fn Choices.median(self) -> F64 { @at(0.5 - F64(@values.size) * F64.epsilon() / 2.0) }
+
+// Whether it's one of these choices, bit for bit.
+pub spec fn is_listed(value: F64, listed: [Choice]) -> Bool {
+  any choice in listed { identical(choice.value, value) }
+}

@@ -62,6 +62,9 @@ Flaw is Shown {
 // A distribution that's been checked, and is ready to give values.
 pub type Quantiles { pub readonly low: F64, pub readonly high: F64, shape: Shape }
   claim @low.is_finite() and @high.is_finite() and @low <= @high
+  claim if @shape is :choices(rising) {
+    every value in rising.values { @low <= value <= @high }
+  }
 
 type Shape =
   | even
@@ -75,6 +78,7 @@ pub fn Quantiles.new(distribution: Distribution, low: F64, high: F64) -> Quantil
   require if distribution.needs_finite_range() { low.is_finite() and high.is_finite() }
 
   claim if succeeds { low <= result.low and result.high <= high }
+  claim if succeeds and distribution is :choices(listed) { result.gives_only(listed) }
 
   (lowest, highest) = (max(low, -F64.max_value()), min(high, F64.max_value()))
   if not (lowest <= highest) { fail :empty_range }
@@ -130,6 +134,9 @@ pub fn Quantiles.at(self, position: F64) -> F64 {
   require 0.0 <= position <= 1.0
 
   claim result.is_finite() and @low <= result <= @high
+  claim if @shape is :choices(rising) {
+    any value in rising.values { identical(value, result) }
+  }
 
   value = match @shape {
     :even => between(@low, @high, position)
@@ -137,7 +144,7 @@ pub fn Quantiles.at(self, position: F64) -> F64 {
     :triangular(below_peak) => between(@low, @high, triangle_at(below_peak, position))
     :normal(bell) => bell.at(position)
     :log_normal(logarithm) => logarithm.at(position).exp()
-    :choices(listed) => return listed.at(position)
+    :choices(rising) => return rising.at(position)
   }
 
   if value.is_nan() { panic("a distribution has a value at every position") }
@@ -147,7 +154,7 @@ pub fn Quantiles.at(self, position: F64) -> F64 {
 }
 
 pub fn Quantiles.median(self) -> F64 {
-  if @shape is :choices(listed) { listed.median() } else { @at(0.5) }
+  if @shape is :choices(rising) { rising.median() } else { @at(0.5) }
 }
 
 // Whether there's more than one possible value.
@@ -168,4 +175,8 @@ fn between(low: F64, high: F64, fraction: F64) -> F64 { low * (1.0 - fraction) +
 fn fraction_of(low: F64, high: F64, value: F64) -> F64 {
   scale = Scale.fitting([[low, high]])
   (scale.apply(value) - scale.apply(low)) / (scale.apply(high) - scale.apply(low))
+}
+
+pub spec fn Quantiles.gives_only(self, listed: [Choice]) -> Bool {
+  @shape is :choices(rising) and every value in rising.values { choices.is_listed(value, listed) }
 }

@@ -4,6 +4,7 @@
 // position from 0 to 1, which is a percentile of an input's distribution. Each input has its own
 // axis, except that a lockstep group shares one.
 
+import ./choices
 import ./distribution { Distribution, Flaw, Quantiles }
 
 // An uncertain input, whose values are from low to high. An end that's left out is infinite.
@@ -162,8 +163,14 @@ fn groups_by_member(inputs: [Input], groups: [Group]) -> Map<Text, Int> fails In
 }
 
 // Whether the model may be given this value.
-pub spec fn Input.allows(self, value: F64) -> Bool { value.is_finite() and @low <= value <= @high }
+pub spec fn Input.allows(self, value: F64) -> Bool {
+  value.is_finite()
+    and @low <= value <= @high
+    and if @distribution is :choices(listed) { choices.is_listed(value, listed) }
+}
 
 spec fn Input.allows_all(self, quantiles: Quantiles) -> Bool {
-  @low <= quantiles.low and quantiles.high <= @high
+  @low <= quantiles.low
+    and quantiles.high <= @high
+    and if @distribution is :choices(listed) { quantiles.gives_only(listed) }
 }
