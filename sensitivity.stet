@@ -255,10 +255,17 @@ pub fn Study.report(self) -> Report fails Unfinished | EstimateError {
 
   // An input that's linked to failures is never safe to fix, and neither is the rest of its group.
   claim if succeeds {
-    every name in result.linked_to_failures {
-      not result.safe_to_fix.has(name) and every group in @setup.groups {
-        if group.members.has(name) {
-          every member in group.members { not result.safe_to_fix.has(member) }
+    every name in result.linked_to_failures { @keeps_out(name, result.safe_to_fix) }
+  }
+
+  // The same goes for an input with an untried choice, and the report lists every such choice.
+  claim if succeeds {
+    every at, input in @setup.inputs {
+      if input.distribution is :choices(listed) {
+        every choice in listed {
+          @has_tried(at, choice.value)
+            or (@keeps_out(input.name, result.safe_to_fix)
+              and tried.lists(result.untried_choices, input.name, choice.value))
         }
       }
     }
@@ -376,6 +383,16 @@ fn Study.linked_to_failures(self, second: Stage) -> List<Text> {
 }
 
 fn Study.untried_choices(self, second: Stage) -> List<Untried> {
+  proved require @measuring is some(measuring) and identical(measuring.stage, second)
+
+  claim every at, input in @setup.inputs {
+    if input.distribution is :choices(listed) {
+      every choice in listed {
+        @has_tried(at, choice.value) or tried.lists(result, input.name, choice.value)
+      }
+    }
+  }
+
   second.plan.tried(second.ledger.losses(), @space, @setup.randomness).missing(@setup.inputs)
 }
 
@@ -428,6 +445,22 @@ spec fn Study.has_failed(self, failure: Failure) -> Bool {
     and (@run(id) returns _ and identical(failure.run, @run(id)))
     and failure.block_size == layout.block_size
     and failure.block_start == id - (id - layout.first_run) % layout.block_size
+}
+
+// Whether neither an input nor any member of its group is among these.
+spec fn Study.keeps_out(self, input: Text, fixed: [Text]) -> Bool {
+  not fixed.has(input) and every group in @setup.groups {
+    if group.members.has(input) {
+      every member in group.members { not fixed.has(member) }
+    }
+  }
+}
+
+// Whether some run of a surviving block that measures shares gives an input this value.
+spec fn Study.has_tried(self, input: Int, value: F64) -> Bool {
+  any id in @screening.plan.layout.end()..@planned() {
+    not @is_lost(id) and @run(id) returns _ and identical(@run(id).values.get(input), some(value))
+  }
 }
 
 // Whether two studies began alike, as copies of one study did.

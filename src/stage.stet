@@ -87,9 +87,15 @@ pub fn Plan.tally(self, losses: [Bool], randomness: Randomness) -> Tally {
 // Returns the choices that the runs of the surviving blocks have. It's for the measuring stage,
 // where a block's other runs only mix the values of its first and its last.
 pub fn Plan.tried(self, losses: [Bool], space: Space, randomness: Randomness) -> Tried {
+  require losses.size == @layout.blocks
+
+  claim @has_all_of(result, losses, space, randomness)
+
   var found = Tried.new()
   if not space.inputs.any(input => input.has_choices()) { return found }
   for block, is_lost in losses {
+    invariant @has_all_of(found, losses, space, randomness)
+
     if is_lost { continue }
     found.add(space.inputs, @run(@layout.start_of(block), space, randomness).values)
     found.add(space.inputs, @run(@layout.start_of(block + 1) - 1, space, randomness).values)
@@ -102,5 +108,26 @@ fn Plan.points(self, block: Int, randomness: Randomness) -> Block {
   match @method {
     :morris => randomness.screening_block(@first_block + block, @axes)
     :sobol => randomness.measuring_block(@first_block + block, @axes)
+  }
+}
+
+// Whether each of these choices is in some run of a block that wasn't lost.
+pub spec fn Plan.has_all_of(
+  self,
+  found: Tried,
+  losses: [Bool],
+  space: Space,
+  randomness: Randomness,
+) -> Bool {
+  every at: Int {
+    every value: F64 {
+      if found.has(at, value) {
+        any id in @layout.first_run..@layout.end() {
+          losses.get((id - @layout.first_run) / @layout.block_size) == some(false)
+            and @run(id, space, randomness) returns _
+            and identical(@run(id, space, randomness).values.get(at), some(value))
+        }
+      }
+    }
   }
 }

@@ -12,6 +12,14 @@ pub fn Tried.new() -> Tried { Tried {} }
 
 // Adds the choices among one run's values.
 pub fn Tried.add(edit self, inputs: [Input], values: [F64]) {
+  claim every at: Int {
+    every value: F64 {
+      if @has(at, value) {
+        (old self).has(at, value) or identical(values.get(at), some(value))
+      }
+    }
+  }
+
   for at, value in values {
     if inputs[at].has_choices() { @choices.add((at, value.bits())) }
   }
@@ -21,10 +29,24 @@ pub fn Tried.has(self, input: Int, value: F64) -> Bool { @choices.has((input, va
 
 // Returns each input that has untried choices, in order.
 pub fn Tried.missing(self, inputs: [Input]) -> List<Untried> {
+  claim every at, input in inputs {
+    if input.distribution is :choices(listed) {
+      every choice in listed {
+        @has(at, choice.value) or lists(result, input.name, choice.value)
+      }
+    }
+  }
+
   by_input = List.filled_by(inputs.size, at => {
     values = inputs[at].distribution.listed_values().filter(value => not @has(at, value))
     Untried { input: inputs[at].name, values: values.sorted() }
   })
 
   by_input.filter(untried => not untried.values.is_empty())
+}
+
+pub spec fn lists(untried: [Untried], input: Text, value: F64) -> Bool {
+  any missed in untried {
+    missed.input == input and any one in missed.values { identical(one, value) }
+  }
 }
