@@ -271,6 +271,12 @@ pub fn Study.report(self) -> Report fails Unfinished | EstimateError {
     }
   }
 
+  // Each input that's safe to fix has a value to hold it at, which its model may be given.
+  claim if succeeds { result.hold_at.map(held => held.input) == result.safe_to_fix }
+  claim if succeeds {
+    every held in result.hold_at { held.is_allowed_by(@setup.inputs) }
+  }
+
   // Nothing is linked to failures unless there were some.
   claim if succeeds and result.failures.is_empty() { result.linked_to_failures.is_empty() }
 

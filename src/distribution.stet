@@ -133,10 +133,7 @@ fn checked_choices(listed: [Choice], low: F64, high: F64) -> Choices fails Flaw 
 pub fn Quantiles.at(self, position: F64) -> F64 {
   require 0.0 <= position <= 1.0
 
-  claim result.is_finite() and @low <= result <= @high
-  claim if @shape is :choices(rising) {
-    any value in rising.values { identical(value, result) }
-  }
+  claim @can_give(result)
 
   value = match @shape {
     :even => between(@low, @high, position)
@@ -154,6 +151,8 @@ pub fn Quantiles.at(self, position: F64) -> F64 {
 }
 
 pub fn Quantiles.median(self) -> F64 {
+  claim @can_give(result)
+
   if @shape is :choices(rising) { rising.median() } else { @at(0.5) }
 }
 
@@ -175,6 +174,14 @@ fn between(low: F64, high: F64, fraction: F64) -> F64 { low * (1.0 - fraction) +
 fn fraction_of(low: F64, high: F64, value: F64) -> F64 {
   scale = Scale.fitting([[low, high]])
   (scale.apply(value) - scale.apply(low)) / (scale.apply(high) - scale.apply(low))
+}
+
+spec fn Quantiles.can_give(self, value: F64) -> Bool {
+  value.is_finite()
+    and @low <= value <= @high
+    and if @shape is :choices(rising) {
+      any listed in rising.values { identical(listed, value) }
+    }
 }
 
 pub spec fn Quantiles.gives_only(self, listed: [Choice]) -> Bool {

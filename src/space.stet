@@ -104,8 +104,16 @@ pub fn Space.varying_inputs(self) -> List<(Text, Int)> {
 
 // Puts each of these inputs beside its median.
 pub fn Space.medians(self, names: [Text]) -> List<Held> {
+  claim result.map(held => held.input) == names
+  claim every held in result { held.is_allowed_by(@inputs) }
+
   var index_of = Map<Text, Int>()
-  for at, input in @inputs { index_of[input.name] = at }
+  for at, input in @inputs {
+    invariant every name, index in index_of { 0 <= index < at and @inputs[index].name == name }
+
+    index_of[input.name] = at
+  }
+
   names.map(name => {
     at = index_of.get(name) else panic("each name is an input's")
     Held { input: name, value: @quantiles[at].median() }
@@ -167,6 +175,10 @@ pub spec fn Input.allows(self, value: F64) -> Bool {
   value.is_finite()
     and @low <= value <= @high
     and if @distribution is :choices(listed) { choices.is_listed(value, listed) }
+}
+
+pub spec fn Held.is_allowed_by(self, inputs: [Input]) -> Bool {
+  any input in inputs { input.name == @input and input.allows(@value) }
 }
 
 spec fn Input.allows_all(self, quantiles: Quantiles) -> Bool {
