@@ -26,10 +26,10 @@ fn flow(values: [F64]) -> F64 {
   tau * upper * (upper_head - lower_head) / resistance
 }
 
-fn study_borehole() -> Report {
+fn study_borehole(uncertain: [Input]) -> Report {
   heads = Group { name: "heads", members: ["upper head", "lower head"] }
   var study = Study.new(Setup {
-    inputs,
+    inputs: uncertain,
     groups: [heads],
     budget: 10_000,
     randomness: :seed(1),
@@ -44,4 +44,4 @@ fn study_borehole() -> Report {
   study.report()
 }
 
-fn main() { Console.print("{study_borehole()}") }
+fn main() { Console.print("{study_borehole(inputs)}") }

@@ -7,7 +7,7 @@ const exact: List<(Text, F64, F64)> = [
 ]
 
 test "the borehole's intervals hold its exact shares" {
-  report = study_borehole()
+  report = study_borehole(inputs)
   expect report.shares.map(share => share.name) == exact.map(row => row.0)
   for at, share in report.shares {
     expect share.own.low <= exact[at].1 <= share.own.high
@@ -16,4 +16,11 @@ test "the borehole's intervals hold its exact shares" {
 
   expect report.safe_to_fix
     == ["reach", "upper transmissivity", "lower transmissivity", "conductivity"]
+}
+
+test "the radius has a smaller share with its usual bell curve" {
+  var usual = copy inputs
+  usual[0].distribution = :normal(0.1, 0.0161812)
+  radius = study_borehole(usual).shares[0]
+  expect radius.name == "radius" and radius.total.low <= 0.69 <= radius.total.high < 0.8
 }

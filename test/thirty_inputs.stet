@@ -1,5 +1,6 @@
-// Runs whole studies at full size on Sobol's G function of thirty inputs, whose shares are known.
-import sensitivity { Input, Report, Setup, Study }
+// Runs whole studies of thirty inputs at full size. Most are of Sobol's G function, whose shares
+// are known.
+import sensitivity { Choice, Input, Report, Setup, Study }
 
 // The larger an input's damping, the less it matters.
 const damping: List<F64> = [0.0, 1.0, 3.0, 4.5, 9.0] + List.filled(25, 99.0)
@@ -59,7 +60,40 @@ fn check_false_verdicts() {
   }
 }
 
+// The output is the sum of the first five inputs. The last has too many choices for all to come up.
+fn check_a_million_uneven_runs() {
+  coin = [0.0, 2.0].map(value => Choice { value, weight: 1.0 })
+  kinds: List<Input> = [
+    Input { name: "", distribution: :normal(0.0, 1.0) },
+    Input { name: "", low: 0.0, high: 6.0, distribution: :triangular(3.0) },
+    Input { name: "", distribution: :choices(coin) },
+    Input { name: "", low: 1.0, high: 10.0, distribution: :log_uniform },
+    Input { name: "", low: 0.0, distribution: :log_normal(0.0, 0.5) },
+  ]
+  var inputs = List.filled_by(29, at => Input { ..kinds[at % kinds.size], name: "x{at}" })
+  many = List.filled_by(100_000, at => Choice { value: F64(at), weight: 1.0 })
+  inputs.push(Input { name: "many", distribution: :choices(many) })
+  var study = Study.new(Setup { inputs, budget: 1_000_000, randomness: :seed(1), threshold: 0.01 })
+  while not study.is_done() {
+    for run in study.pending(limit: 1000) { study.record(run.id, :value(run.values[..5].sum())) }
+  }
+
+  report = study.report()
+  for at, truth in [0.0992, 0.1487, 0.0992, 0.6168, 0.0362] {
+    if not report.shares.any(
+      share => share.name == "x{at}" and share.total.estimate.is_near(truth, 0.005)
+    ) {
+      panic("a share is far from its exact value")
+    }
+  }
+
+  if report.hold_at.size != 24 or report.untried_choices.map(untried => untried.input) != ["many"] {
+    panic("every idle input but the last should be safe to fix")
+  }
+}
+
 fn main() {
   check_a_million_runs()
   check_false_verdicts()
+  check_a_million_uneven_runs()
 }
