@@ -141,6 +141,20 @@ On the Ishigami function it was 94% with 64 blocks, and 95% with 256.
   variance, yet it's called negligible in 60% of studies with 1,000 runs, 7% with 5,000, and none
   with 25,000. To meet an event that has one chance in n, allow at least 5n blocks.
 
+**A long-tailed input makes intervals too sure.** Here the output is a log-normal whose logarithm
+has a mean of 0 and a deviation of 1.5, plus a normal of the same variance. This is how often the
+worse of the two totals' 95% intervals held the truth, in 1,000 studies (test/long_tail.stet).
+
+| The log-normal's range | 1,000 runs | 5,000 runs | 25,000 runs |
+|-|-|-|-|
+| From 0 up | **77%** | **83%** | **85%** |
+| From 0 to 100 | 92% | 96% | |
+
+More runs help only slowly, since much of the variance is in values that hardly ever come up. So end
+the range at the largest value that can really happen. That changes the shares too: cutting at 100
+removes one value in 1,000, and half of this input's variance. If the whole tail is real, study the
+logarithm of your output, or treat the intervals and the verdicts as rough.
+
 ## What's proved
 These hold for every call that returns. That no call panics isn't proved.
 
