@@ -2,8 +2,8 @@
 
 ## Open questions
 - **Should a study that has no report still name its untried choices?** If only a flood moves the
-  output, and it never comes up, `report` fails with `:no_variation`, and nothing says that the flood
-  was missed. A call like `failures()`, which works without a report, could say so.
+  output, and it never comes up, `report` fails with `:no_variation`, and nothing says that the
+  flood was missed. A call like `failures()`, which works without a report, could say so.
 
 ## Rules that must always hold
 1. However many runs fail, I'm never asked for more than my budget, over both stages together.

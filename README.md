@@ -43,12 +43,48 @@ An input's **own** effect is the part of the variance that it explains alone. It
 ## The setup
 | Field | Meaning |
 |-|-|
-| `inputs` | Each has a name and a range, and is spread evenly over it. |
-| `groups` | A `Group { name, members }` is always changed in one run, and gets one share. With `in_lockstep: true`, its members also rise and fall as one. |
+| `inputs` | Each has a name and a range, and is spread evenly over it unless it has a `distribution`. |
+| `groups` | A `Group { name, members }` is always changed in one run, and gets one share. With `in_lockstep: true`, its members are also all at the same percentile. |
 | `budget` | The most runs that you'll be asked for. Thirty inputs need at least 411, and a few thousand give useful intervals. |
 | `randomness` | `:seed(n)`, or `:numbers(list)` with your own independent numbers from 0 to 1. The budget times the number of inputs is always enough. |
 | `threshold` | The total effect below which an input is negligible. It's 0.05 by default. |
 | `confidence` | The level of each interval. It's 0.95 by default. |
+
+## Distributions
+```stet
+import local/sensitivity { Choice, Input }
+
+const inputs: List<Input> = [
+  Input { name: "length", low: 1120.0, high: 1680.0 },
+  Input { name: "leakage", low: 0.001, high: 10.0, distribution: :log_uniform },
+  Input { name: "price", low: 2.0, high: 9.0, distribution: :triangular(peak: 3.0) },
+  Input { name: "noise", distribution: :normal(mean: 0.0, deviation: 1.0) },
+  Input { name: "radius", low: 0.05, high: 0.15, distribution: :normal(0.1, 0.016) },
+  Input { name: "reach", low: 0.0, distribution: :log_normal(mean: 7.7, deviation: 1.0) },
+  Input {
+    name: "flood",
+    distribution: :choices([
+      Choice { value: 0.0, weight: 999.0 },
+      Choice { value: 1.0, weight: 1.0 },
+    ]),
+  },
+]
+```
+| Distribution | Meaning | Its range |
+|-|-|-|
+| `:even` | This is the default. | It's finite. |
+| `:log_uniform` | Its logarithm is even. | It's finite, and above 0. |
+| `:triangular(peak)` | The peak may be anywhere in the range, even at an end. | It's finite. |
+| `:normal(mean, deviation)` | The standard deviation is above 0. | An end that you leave out is infinite. |
+| `:log_normal(mean, deviation)` | Those two are for its natural logarithm. | Give a `low` of 0 or above. `high` is above 0, or left out. |
+| `:choices(list)` | Different values, in any order, whose chances are in proportion to their weights. Each weight is above 0. | It needs none. |
+
+A normal or a log-normal is cut off at its range and rescaled. That range may be far out in a tail,
+but not wholly beyond 35 standard deviations. `Study.new` refuses a bad distribution with the
+input's name and what's wrong.
+
+Lockstep, screening and links all go by percentiles. So a screening effect is the change in the
+output, divided by the fraction of the input's probability that it moved across.
 
 ## The calls
 | Call | What it does |
@@ -57,7 +93,7 @@ An input's **own** effect is the part of the variance that it explains alone. It
 | `pending(from, limit)` | Returns the runs that still need an outcome. Both arguments are optional. For batches, pass one more than the last id that you handed out as `from`, or each call searches again from the oldest run that's still out. |
 | `record(id, outcome)` | Takes `:value(y)` or `:failed(reason)`. NaN and infinity count as failures. |
 | `is_done()` | Says whether all the outcomes that are needed are in. |
-| `report()` | Returns the ranked `shares`, `screened_out`, `safe_to_fix`, `linked_to_failures`, the Morris `screening` and the `failures` (src/report.stet). |
+| `report()` | Returns the ranked `shares`, `screened_out`, `safe_to_fix`, `hold_at`, `linked_to_failures`, `untried_choices`, the Morris `screening` and the `failures` (src/report.stet). |
 | `failures()` | Returns each failed run so far, with its values, its reason and the block that it removed. |
 
 To resume after a restart, make a study from the same setup, and record your saved outcomes again
@@ -70,25 +106,32 @@ in order of id. Use the same version of this package, since another may plan dif
   negligible, screening missed something or the budget was too small.
 - `safe_to_fix` has only as many negligible inputs as seem to stay below the threshold *together*.
   Each interval stands alone, so of many inputs near the threshold, one may be listed by chance.
+- `hold_at` has each of those inputs with the value to hold it at, which is its median. For choices,
+  that's the lowest value at which the weights so far reach half of their sum. It isn't printed.
 - Nothing is negligible on little evidence. At 95% confidence, a threshold of 0.05 takes at least 74
   blocks, and 0.01 takes 369. A block has a run for each share, and two more.
 - The shares say nothing about a part of the ranges where runs fail. So an input that's
   `linked_to_failures` is never safe to fix, whatever its verdict, and nor is the rest of its group.
+- Nor do they say anything about a choice that no run of a surviving measuring block had.
+  `untried_choices` lists those for each input, from the lowest up, and the printed report has a
+  line such as `Has untried choices: flood`. Such an input is never safe to fix, and nor is the rest
+  of its group. No share or verdict allows for that choice, so raise the budget until it comes up,
+  or mend the runs that fail with it.
 - The same values should always give your model the same output. Its own noise would count as
   interactions of every input, so fix its seed, or make that an input.
 
 A million runs of thirty inputs take under a second, apart from your model, or about a second
-if some fail.
+if some fail. If all thirty are normal or log-normal, they take about four.
 
 ## When runs fail
 A failed run removes its whole block, and the report lists the inputs that seem to be the cause.
 
 **The rule for a link.** Every block's runs are made from two random points, and it *touches* a part
-of an input's range if either point is there. Each range has nine parts, each a fifth of it: 0 to
-20%, 10 to 30%, and so on. An input is linked if the lost blocks touch one part more often than
-blocks that were picked at random from the same stages would. That's Fisher's exact test, and
-Sidak's correction makes the confidence apply to the whole list. At 95%, runs that failed at random
-gave a link in 2 to 5% of studies, with 1 to 100 inputs.
+of an input's range if either point is there. Each range has nine parts, each with a fifth of its
+probability: percentiles 0 to 20, 10 to 30, and so on. An input is linked if the lost blocks touch
+one part more often than blocks that were picked at random from the same stages would. That's
+Fisher's exact test, and Sidak's correction makes the confidence apply to the whole list. At 95%,
+runs that failed at random gave a link in 2 to 5% of studies, with 1 to 100 inputs.
 
 **What the rule can miss.** An input that's missed may still be called safe to fix, so look at the
 failures too.
@@ -163,7 +206,9 @@ These hold for every call that returns. That no call panics isn't proved.
   than that. A run isn't handed out twice in one batch, or once it has an outcome, and some run is
   pending until the study is done.
 - **Batches.** `pending` keeps to `from` and `limit`, and passes over no run that's still needed.
-- **The ranges.** Every run that's handed out has a value for each of your inputs, inside its range.
+- **The ranges.** Every run that's handed out has a finite value for each of your inputs, inside its
+  range. For choices, it's exactly one that you listed. That no other distribution's formula gave
+  NaN is checked on every call.
 - **Outcomes.** `record` refuses only an unplanned run or a different outcome. Otherwise it keeps
   the outcome, and changes no other.
 - **Order.** The same results give the same report, bit for bit, in any order that `record` accepts
@@ -178,14 +223,22 @@ These hold for every call that returns. That no call panics isn't proved.
   and their base runs don't all have the same output. Its shares are ranked by their totals.
 - **The threshold.** A share is called negligible exactly when its total's upper end is below the
   threshold. The inputs that are safe to fix are those of negligible shares whose upper ends add up
-  to less than the threshold, apart from any that a link rules out. Whether an upper end is really
-  above the true share is only tested.
+  to less than the threshold, apart from any that a link or an untried choice rules out. Whether an
+  upper end is really above the true share is only tested.
 - **Links.** An input that a report links to failures is never safe to fix, and nor is any member of
   its group. With no failures, nothing is linked. Finding the links is only tested.
+- **Untried choices.** If no run of a surviving measuring block has one of your choices, the report
+  lists it, and neither its input nor any member of its group is safe to fix. That the report lists
+  no other choice, and the list's order, are only tested.
+- **Where to hold it.** `hold_at` has just the inputs that are safe to fix, each at a finite value
+  in its range, and for choices, a listed one. That it's the median is only tested.
 
 ## What's only tested
 - All of the statistics, from the blocks on. Shares and intervals are compared with known answers
   for the Ishigami, G and borehole functions, and for the skewed models above.
+- That values follow their distributions, and that a bad one is refused. A normal's are compared
+  with exact ones, out to 35 standard deviations.
+- That even inputs get the same runs and printed report as before there were distributions.
 - That screening moves every input about equally often, and pairs each block's outputs with that
   block's own inputs and steps.
 - Which inputs are linked to failures, and how many failures a study bears. test/failures.stet and
