@@ -115,8 +115,8 @@ in order of id. Use the same version of this package, since another may plan dif
 - Nor do they say anything about a choice that no run of a surviving measuring block had.
   `untried_choices` lists those for each input, from the lowest up, and the printed report has a
   line such as `Has untried choices: flood`. Such an input is never safe to fix, and nor is the rest
-  of its group. No share or verdict allows for that choice, so raise the budget until it comes up,
-  or mend the runs that fail with it.
+  of its group. No share or verdict allows for that choice, so mend any runs that fail with it, or
+  raise the budget. One try isn't enough for a sound interval: for one chance in n, allow 5n blocks.
 - The same values should always give your model the same output. Its own noise would count as
   interactions of every input, so fix its seed, or make that an input.
 
