@@ -1,9 +1,10 @@
 # Notes
 
 ## Open questions
-- **Should a study that has no report still name its untried choices?** If only a flood moves the
-  output, and it never comes up, `report` fails with `:no_variation`, and nothing says that the
-  flood was missed. A call like `failures()`, which works without a report, could say so.
+- **Should a budget that can't give the list to always measure 64 blocks be refused?** It is, like
+  any other that's too small. Going on with fewer would give wide intervals, or no report.
+- **When shares run short, should a weak input on that list push out a strong one that isn't?** It
+  does, even the strongest. Keeping both would need more runs, or risk the report if many fail.
 
 ## Rules that must always hold
 1. However many runs fail, I'm never asked for more than my budget, over both stages together.
@@ -21,6 +22,8 @@
 8. An input with an untried choice, or in a group with one, is never called safe to hold fixed.
 9. A setup that was written before inputs had distributions works unchanged, with exactly the same
    runs and printed report.
+10. In every report, each input that I list to always measure has its own share, or its group has.
+11. If that list is empty, the runs and the report are exactly as before there was such a list.
 
 ## Other rules
 - Lockstep, screening's steps and the parts for a link all go by percentiles. Choices count from the
@@ -43,16 +46,20 @@
 - Not every negligible input is safe to hold fixed. The list has only as many as stay below the
   threshold together.
 - Screening takes a fifth of the budget, but enough to move each input or group at least 4 times,
-  and always leaves 64 blocks for measuring. A budget that can't cover that is refused, with the
-  number that it would take.
+  and always leaves 64 blocks for measuring, with room in them for all that must always be measured.
+  A budget that can't cover that is refused, with the number that it would take.
 - Screening removes the weakest inputs while their mean squared effects add up to less than a
   quarter of the threshold, as a fraction of all of them. It never removes just one input or group.
+  Those to always measure count in both sums, and are then put back.
 - If the budget can't give 64 blocks to all that passed screening, the weakest are screened out too.
   So they are if fewer than 50 blocks would be expected to survive, with each run failing at the
-  rate that screening's lost blocks suggest. At least one always keeps its own share.
+  rate that screening's lost blocks suggest. Those to always measure get their shares first, and at
+  least one input or group always keeps its own.
+- If several names to always measure are unknown, the refusal gives the first.
 - Losing every screening block is an outage, and not a rate of failure. The study then measures as
   many inputs as the budget allows.
-- If fewer than 2 screening blocks survive, only the budget screens inputs out, last listed first.
+- If fewer than 2 screening blocks survive, only the budget screens inputs out, starting with the
+  setup's last.
 - An input that no surviving screening block moved isn't taken to be weak. If shares run short, it
   comes after the strong inputs. One that a single block moved is judged by it, but is left out of
   the report's `screening`.
@@ -64,6 +71,8 @@
 - There's no report if fewer than 30 measuring blocks survive, or if all their base runs have the
   same output. That's `:no_variation` if every run of every surviving block has it too, in both
   stages, and otherwise `:rare_variation`.
+- A finished study gives its untried choices with or without a report. If no measuring block
+  survived, that's every choice.
 - Every interval also allows for variance that no block met, so none is a single point, and all are
   wider when a few blocks hold most of the variance. They're wider too when any run of a surviving
   block, in either stage, is over twice as far from the mean as any measuring block's base run. For
