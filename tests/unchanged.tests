@@ -1,6 +1,7 @@
-// Pins a study of even inputs to what it gave before inputs had distributions.
+// Pins studies to what they gave before inputs had distributions, or could be always measured.
+import random
 import sensitivity { Group, Input, Randomness, Setup, Study }
-import ./helpers { run_all }
+import ./helpers { run_all, unit_setup }
 
 const inputs: List<Input> = [
   Input { name: "a", low: -1.0, high: 5.0 },
@@ -48,4 +49,27 @@ test "even inputs keep their runs and their printed report" {
 test "even inputs keep their runs with the user's own numbers, including 0 and 1" {
   numbers = List.filled_by(14_000, at => F64(at * 389 % 1001) / 1000.0)
   expect fingerprint(:numbers(numbers)).0 == 8107596702965045453
+}
+
+test "with no list to always measure, tight budgets and failures screen out what they used to" {
+  var checksum: u64 = 0
+  for seed in 0..210 {
+    setup = unit_setup([1, 2, 3, 4, 6, 12, 30][seed % 7], [411, 700, 2000][seed % 3], seed)
+    rate = [0.0, 0.02, 0.15, 0.35, 0.7][seed % 5]
+    var study = Study.new(setup), rng = random.stream(seed, -1)
+    runs = run_all(edit study, run => {
+      var output = 0.0
+      for value in run.values { output = output / 2.0 + value }
+      if rng.chance(rate) { :failed("crashed") } else { :value(output) }
+    })
+
+    printed = ("{study.report()}") catch e { "{e}" }
+    for value in runs.flat_map(run => run.values) {
+      checksum = checksum *% 1_000_003 +% value.bits()
+    }
+
+    for byte in printed.bytes { checksum = checksum *% 1_000_003 +% u64(byte) }
+  }
+
+  expect checksum == 2793298196002992816
 }
