@@ -95,6 +95,7 @@ output, divided by the fraction of the input's probability that it moved across.
 | `is_done()` | Says whether all the outcomes that are needed are in. |
 | `report()` | Returns the ranked `shares`, `screened_out`, `safe_to_fix`, `hold_at`, `linked_to_failures`, `untried_choices`, the Morris `screening` and the `failures` (src/report.stet). |
 | `failures()` | Returns each failed run so far, with its values, its reason and the block that it removed. |
+| `untried_choices()` | Returns the same list as a report does, even if there's no report. Like `report()`, it's refused until the study is done. If nothing varied, look here for a rare choice that never came up. |
 
 To resume after a restart, make a study from the same setup, and record your saved outcomes again
 in order of id. Use the same version of this package, since another may plan different runs.

@@ -74,7 +74,7 @@ SetupError is Shown {
   }
 }
 
-// A report was asked for while runs were still pending.
+// A report or a list of untried choices was asked for while runs were still pending.
 pub data Unfinished {}
 
 Unfinished is Shown {
@@ -216,6 +216,25 @@ pub fn Study.failures(self) -> List<Failure> {
   failures
 }
 
+// Returns the choices that no run of a surviving measuring block had, once the study is done. It
+// works even if there's no report.
+pub fn Study.untried_choices(self) -> List<Untried> fails Unfinished {
+  claim succeeds == @is_done()
+  claim if succeeds {
+    every at, input in @setup.inputs {
+      if input.distribution is :choices(listed) {
+        every choice in listed {
+          @has_tried(at, choice.value) or tried.lists(result, input.name, choice.value)
+        }
+      }
+    }
+  }
+
+  if not @is_done() { fail Unfinished {} }
+  second = @current_stage()
+  second.plan.tried(second.ledger.losses(), @space, @setup.randomness).missing(@setup.inputs)
+}
+
 // Returns the ranked shares, once the study is done.
 pub fn Study.report(self) -> Report fails Unfinished | EstimateError {
   spec threshold = @setup.threshold
@@ -271,6 +290,10 @@ pub fn Study.report(self) -> Report fails Unfinished | EstimateError {
     }
   }
 
+  claim if succeeds and @untried_choices() returns missed {
+    identical(result.untried_choices, missed)
+  }
+
   // Each input that's safe to fix has a value to hold it at, which its model may be given.
   claim if succeeds { result.hold_at.map(held => held.input) == result.safe_to_fix }
   claim if succeeds {
@@ -318,7 +341,7 @@ pub fn Study.report(self) -> Report fails Unfinished | EstimateError {
   var all = copy ranked
   if screened_out is some(share) { all.push(share) }
   linked = @linked_to_failures(measuring.stage)
-  untried = @untried_choices(measuring.stage)
+  untried = @untried_choices()
   barred = barred_by(linked, untried, @setup.groups)
   safe_to_fix = shares.safe_to_fix(all, barred, @setup.threshold)
 
@@ -386,20 +409,6 @@ fn Study.linked_to_failures(self, second: Stage) -> List<Text> {
     second.plan.tally(second.ledger.losses(), @setup.randomness),
     @setup.confidence,
   )
-}
-
-fn Study.untried_choices(self, second: Stage) -> List<Untried> {
-  proved require @measuring is some(measuring) and identical(measuring.stage, second)
-
-  claim every at, input in @setup.inputs {
-    if input.distribution is :choices(listed) {
-      every choice in listed {
-        @has_tried(at, choice.value) or tried.lists(result, input.name, choice.value)
-      }
-    }
-  }
-
-  second.plan.tried(second.ledger.losses(), @space, @setup.randomness).missing(@setup.inputs)
 }
 
 // Returns the inputs that can't be called safe to fix, whatever their shares.

@@ -1,5 +1,5 @@
 // Runs whole studies that may never meet some of an input's choices.
-import sensitivity { Group, Input, Outcome, Report, Run, Setup, Study, Untried }
+import sensitivity { Group, Input, Outcome, Report, Run, Setup, Study, Unfinished, Untried }
 import ./helpers { even, one_of, report_of, run_all, setup_of }
 
 fn flood_report(budget: Int, seed: Int) -> Report {
@@ -61,6 +61,27 @@ test "untried choices are printed in the setup's order, after any links" {
   expect "{report}".contains("\nLinked to failures: a\nHas untried choices: z, m\nThe shares rest")
 }
 
+test "a study with no report names its untried choices, once it's done" {
+  inputs = [even("a"), one_of("flood", [(0.0, 1e9), (1.0, 1.0)])]
+  var study = Study.new(setup_of(inputs, 3000, each(1..=100)))
+  while not study.is_done() {
+    for run in study.pending() {
+      expect study.untried_choices() fails Unfinished {}
+      study.record(run.id, :value(run.values[1]))
+    }
+  }
+
+  expect study.report() fails :no_variation
+  expect study.untried_choices() == [Untried { input: "flood", values: [1.0] }]
+}
+
+test "every choice is untried if every run fails" {
+  var study = Study.new(setup_of([even("a"), mode], 1000))
+  _ = run_all(edit study, _ => :failed("crashed"))
+  expect study.report() fails :too_few_blocks(_)
+  expect study.untried_choices() == [Untried { input: "mode", values: [1.0, 2.0, 3.0] }]
+}
+
 // A choice's weight is 1 in 2 to the power of its rarity.
 type Rarity = Int where 0 <= it <= 10
 type Rarities = List<Rarity> where 1 <= it.size <= 12
@@ -98,5 +119,6 @@ test "the untried choices are just those in no run of a surviving measuring bloc
   }
 
   expect report.untried_choices == expected
+  expect study.untried_choices() == expected
   expect not expected.any(untried => report.safe_to_fix.has(untried.input))
 }
