@@ -1,4 +1,6 @@
 // Divides the run budget between the two stages: screening, and then measuring the shares.
+//
+// Throughout, `listed` is how many of the factors are always measured.
 
 // Screening takes a fifth of the budget, unless either stage would then have too few blocks.
 const screening_divisor = 5
@@ -36,25 +38,32 @@ pub spec fn Layout.fits_in(self, budget: Int) -> Bool {
   @first_run + @blocks * @block_size <= budget
 }
 
-// Returns the runs that it takes to screen every factor, and then to measure one against the rest.
-pub fn smallest(factors: Count) -> Int { smallest_screening(factors) + smallest_measuring(factors) }
+// Returns the runs that it takes to screen every factor, and then to measure the fewest shares.
+pub fn smallest(factors: Count, listed: Size = 0) -> Int {
+  smallest_screening(factors) + smallest_measuring(factors, listed)
+}
 
 fn smallest_screening(factors: Count) -> Int { min_screening_blocks * (factors + 1) }
 
-fn smallest_measuring(factors: Count) -> Int { min_measuring_blocks * (min(factors, 2) + 2) }
+fn smallest_measuring(factors: Count, listed: Size) -> Int {
+  min_measuring_blocks * (fewest_shares(factors, listed) + 2)
+}
+
+// Each listed factor has a share, or else the strongest has, and any others have one between them.
+fn fewest_shares(factors: Count, listed: Size) -> Count { min(factors, max(listed, 1) + 1) }
 
 // A screening block has a base run, and a run for each of a few factors.
-pub fn screening(budget: Size, factors: Count) -> Layout {
-  require budget >= smallest(factors)
+pub fn screening(budget: Size, factors: Count, listed: Size = 0) -> Layout {
+  require budget >= smallest(factors, listed)
 
   claim result.blocks >= min_screening_blocks
-  claim result.end() + smallest_measuring(factors) <= budget
+  claim result.end() + smallest_measuring(factors, listed) <= budget
 
   // There are enough runs to move every factor four times.
   claim result.blocks * (result.block_size - 1) >= 4 * factors
 
   block_size = min(factors, max_factors_in_block) + 1
-  runs = min(budget / screening_divisor, budget - smallest_measuring(factors))
+  runs = min(budget / screening_divisor, budget - smallest_measuring(factors, listed))
   Layout { first_run: 0, block_size, blocks: max(runs, smallest_screening(factors)) / block_size }
 }
 
@@ -65,20 +74,27 @@ pub fn affordable_shares(budget: Size, spent: Size) -> Int {
 
 // Returns how many shares can be measured if runs go on failing as they did in the `first` stage.
 // Each share makes a block one run longer, and so likelier to be lost.
-pub fn bearable_shares(budget: Size, factors: Count, first: Layout, surviving: Size) -> Int {
+pub fn bearable_shares(
+  budget: Size,
+  factors: Count,
+  first: Layout,
+  surviving: Size,
+  listed: Size = 0,
+) -> Int {
+  fewest = fewest_shares(factors, listed)
   most = min(factors, affordable_shares(budget, first.end()))
 
   // Losing every block gives no rate to plan by, so it's taken for an outage.
   if surviving == 0 { return most }
 
   run_survival = (F64(surviving) / F64(first.blocks)).pow(1.0 / F64(first.block_size))
-  for shares in reverse 3..=most {
+  for shares in reverse fewest + 1..=most {
     layout = measuring(budget, first.end(), shares)
     expected_blocks = F64(layout.blocks) * run_survival.pow(F64(layout.block_size))
     if expected_blocks >= min_expected_blocks { return shares }
   }
 
-  min(most, 2)
+  fewest
 }
 
 // A measuring block has a base run, a run for each share, and a run with everything changed.
@@ -95,7 +111,7 @@ pub fn measuring(budget: Size, spent: Size, shares: Count) -> Layout {
 }
 
 // Returns the most blocks that the two stages can have, which is when screening keeps least.
-pub fn most_blocks(budget: Size, factors: Count) -> Int {
-  first = screening(budget, factors)
-  first.blocks + measuring(budget, first.end(), min(factors, 2)).blocks
+pub fn most_blocks(budget: Size, factors: Count, listed: Size = 0) -> Int {
+  first = screening(budget, factors, listed)
+  first.blocks + measuring(budget, first.end(), fewest_shares(factors, listed)).blocks
 }

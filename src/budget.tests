@@ -39,3 +39,28 @@ test "shares are only given up for failures, and two are always left" (
     <= bearable_shares(budget, factors, first, surviving % first.blocks)
     <= most
 }
+
+test "each listed factor takes 64 more runs, apart from the first and the last" {
+  (listed, runs) = each((1, 411), (2, 475), (29, 2203), (30, 2203))
+  expect smallest(30, listed) == runs
+}
+
+test "screening only gives up the runs that the listed factors need" {
+  expect screening(3000, 30, listed: 30) == screening(3000, 30)
+  expect screening(2300, 30, listed: 30).end() == 2300 - 64 * 32
+}
+
+test "whatever fails, there's a share for each listed factor, and one for any others" (
+  listed: u8,
+  others: u8,
+  more_runs: u16,
+  surviving: u16,
+) {
+  factors = max(Int(listed) + others, 1)
+  budget = smallest(factors, listed) + more_runs
+  first = screening(budget, factors, listed)
+  shares = bearable_shares(budget, factors, first, surviving % (first.blocks + 1), listed)
+  expect shares > listed or shares == factors
+  second = measuring(budget, first.end(), shares)
+  expect first.blocks + second.blocks <= most_blocks(budget, factors, listed)
+}
