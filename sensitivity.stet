@@ -55,6 +55,8 @@ pub data Setup {
   threshold: F64 = 0.05,
   // This is how often each interval should hold the true share.
   confidence: F64 = 0.95,
+  // These inputs and groups are never screened out. A member's name stands for its whole group.
+  always_measure: List<Text> = [],
 }
 
 pub type SetupError =
@@ -115,15 +117,16 @@ pub fn Study.new(take setup: Setup) -> Study fails SetupError | InputError | Ran
 
   if not (0.0 < setup.threshold < 1.0) { fail SetupError.bad_threshold }
   if not (0.0 < setup.confidence < 1.0) { fail SetupError.bad_confidence }
-  inputs = Space.new(setup.inputs, setup.groups)
+  inputs = Space.new(setup.inputs, setup.groups, setup.always_measure)
 
   factors = inputs.factors.size
-  needed = budget.smallest(factors)
+  listed = inputs.always_measured_count()
+  needed = budget.smallest(factors, listed)
   if setup.budget < needed { fail SetupError.budget_too_small(needed) }
   runs = Size.of(setup.budget) else fail SetupError.budget_too_large
-  setup.randomness.check_supply(budget.most_blocks(runs, factors), inputs.axis_count)
+  setup.randomness.check_supply(budget.most_blocks(runs, factors, listed), inputs.axis_count)
 
-  screening = Stage.new(stage.screening(inputs, budget.screening(runs, factors)))
+  screening = Stage.new(stage.screening(inputs, budget.screening(runs, factors, listed)))
   Study { setup, space: inputs, screening }
 }
 
@@ -384,7 +387,8 @@ fn plan_measuring(
   }
 
   spent = first.layout.end()
-  max_shares = budget.bearable_shares(setup.budget, inputs.factors.size, first.layout, blocks.size)
+  (factors, listed) = (inputs.factors.size, inputs.always_measured_count())
+  max_shares = budget.bearable_shares(setup.budget, factors, first.layout, blocks.size, listed)
   trials = first.trials(blocks, setup.randomness)
   selection = morris.screen(inputs.factors, trials, setup.threshold, max_shares)
   layout = budget.measuring(setup.budget, spent, selection.shares().size)

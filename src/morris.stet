@@ -31,13 +31,17 @@ pub data Effect {
 // What screening found. `kept` and `screened_out` hold the indexes of factors.
 pub data Selection { effects: List<Effect>, kept: List<Int>, screened_out: List<Int> }
 
-// Screens out the weakest factors. They share one of the `max_shares` that can be measured.
+// Screens out the weakest factors, apart from any that are always measured. They share one of the
+// `max_shares` that can be measured.
 pub fn screen(factors: [Factor], trials: [Trial], threshold: F64, max_shares: Int) -> Selection {
   require max_shares >= 1
 
+  listed =
+    Set.of(List.filled_by(factors.size, at => at).filter(at => factors[at].is_always_measured))
+
   // One block is too little to say how strong the strongest factors are.
   if trials.size < 2 {
-    return select([], List.filled(factors.size, none), threshold, max_shares)
+    return select([], List.filled(factors.size, none), threshold, max_shares, listed)
   }
 
   // The weights share a scale. Each summary has its own, or one huge effect would zero the others.
@@ -55,7 +59,7 @@ pub fn screen(factors: [Factor], trials: [Trial], threshold: F64, max_shares: In
   }
 
   effects.sort_by(effect => -effect.mu_star)
-  select(effects, weights, threshold, max_shares)
+  select(effects, weights, threshold, max_shares, listed)
 }
 
 // Returns the factors that each measured share covers. Those that were screened out come last.
@@ -91,8 +95,15 @@ fn summarize(factor: Factor, shrunk: [F64]) -> Effect {
   Effect { name: factor.name, mu_star, mu: scale.undo(mu), sigma: scale.undo(variance.sqrt()) }
 }
 
-// A factor has no weight in `found` if failures left no evidence about it.
-fn select(take effects: List<Effect>, found: [F64?], threshold: F64, max_shares: Int) -> Selection {
+// A factor has no weight in `found` if failures left no evidence about it. One that's `listed` is
+// weighed like any other, so that listing it doesn't change which of the others count as weak.
+fn select(
+  take effects: List<Effect>,
+  found: [F64?],
+  threshold: F64,
+  max_shares: Int,
+  listed: Set<Int> = Set(),
+) -> Selection {
   allowed = found.filter_map(weight => weight).sum() * threshold * screened_part_of_threshold
 
   // A factor with no weight counts as just too strong to screen out, unless the budget has to.
@@ -100,17 +111,21 @@ fn select(take effects: List<Effect>, found: [F64?], threshold: F64, max_shares:
   ranked = List
     .filled_by(weights.size, factor => factor)
     .sorted_by(factor => (-weights[factor], found[factor] is not none))
-  var kept = ranked.size, screened_weight = 0.0
-  while kept > 0 and screened_weight + weights[ranked[kept - 1]] < allowed {
-    kept -= 1
-    screened_weight += weights[ranked[kept]]
+  var passed = ranked.size, screened_weight = 0.0
+  while passed > 0 and screened_weight + weights[ranked[passed - 1]] < allowed {
+    passed -= 1
+    screened_weight += weights[ranked[passed]]
   }
 
-  if ranked.size > max_shares { kept = min(kept, max_shares - 1) }
+  others = ranked.filter(factor => not listed.has(factor))
+  var others_kept = ranked[..passed].count(factor => not listed.has(factor))
+  if ranked.size > max_shares { others_kept = min(others_kept, max_shares - 1 - listed.size) }
 
   // Screening out a single factor would save no runs.
-  if kept == ranked.size - 1 { kept = ranked.size }
-  Selection { effects, kept: ranked[..kept], screened_out: ranked[kept..].sorted() }
+  if others_kept == others.size - 1 { others_kept = others.size }
+  screened_out = Set.of(others[others_kept..])
+  kept = ranked.filter(factor => not screened_out.has(factor))
+  Selection { effects, kept, screened_out: screened_out.keys().sorted() }
 }
 
 fn mean(numbers: [F64]) -> F64 { numbers.sum() / F64(numbers.size) }

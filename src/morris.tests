@@ -72,6 +72,16 @@ test "a tight budget keeps only the strongest" {
   expect select([], [1.0, 4.0, 2.0, 3.0], 0.05, 3).shares() == [[1], [3], [0, 2]]
 }
 
+test "a listed factor is put back, and no other is screened out in its place" {
+  expect select([], [0.5, 98.0, 0.0, 0.6, 0.7], 0.05, 9, Set.of([3])).shares()
+    == [[1], [4], [3], [0, 2]]
+}
+
+test "a tight budget keeps the listed factors, and then the strongest" {
+  expect select([], [1.0, 4.0, 2.0, 3.0], 0.05, 3, Set.of([0])).shares() == [[1], [0], [2, 3]]
+  expect select([], [1.0, 4.0, 2.0, 3.0], 0.05, 2, Set.of([0])).shares() == [[0], [1, 2, 3]]
+}
+
 test "each factor is in exactly one share" (weights: List<u8?>, more_shares: u8) {
   max_shares = 1 + Int(more_shares)
   shares =

@@ -12,7 +12,7 @@ import ./tried { Untried }
 pub data Failure { run: Run, reason: Text, block_start: Int, block_size: Int }
 
 pub data Report {
-  // Each input or group that passed screening has one. The largest total effect comes first.
+  // Each input or group that wasn't screened out has one. The largest total effect comes first.
   shares: List<Share>,
   // All the other inputs, measured as one. None of them has a larger total effect than this.
   screened_out: Share?,

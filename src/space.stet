@@ -30,6 +30,7 @@ pub type InputError =
   | empty_group(group: Text)
   | unknown_member(group: Text, member: Text)
   | grouped_twice(input: Text)
+  | unknown_name(name: Text)
 
 InputError is Shown {
   fn text(self) -> Text {
@@ -41,11 +42,17 @@ InputError is Shown {
       :empty_group(group) => "the group {group} has no members"
       :unknown_member(group, member) => "the group {group} lists {member}, which isn't an input"
       :grouped_twice(input) => "{input} is listed in groups more than once"
+      :unknown_name(name) => "always_measure lists {name}, which isn't an input or a group"
     }
   }
 }
 
-pub data Factor { name: Text, inputs: List<Text> = [], axes: List<Int> = [] }
+pub data Factor {
+  name: Text,
+  inputs: List<Text> = [],
+  axes: List<Int> = [],
+  is_always_measured: Bool = false,
+}
 
 pub type Space {
   pub readonly inputs: List<Input>,
@@ -58,7 +65,8 @@ pub type Space {
   claim @quantiles.size == @inputs.size
   claim every at, input in @inputs { input.allows_all(@quantiles[at]) }
 
-pub fn Space.new(inputs: [Input], groups: [Group]) -> Space fails InputError {
+pub fn Space.new(inputs: [Input], groups: [Group], always_measure: [Text] = []) -> Space
+    fails InputError {
   if inputs.is_empty() { fail :no_inputs }
   quantiles = inputs.map(input => input.quantiles())
   check_names(inputs, groups)
@@ -79,7 +87,17 @@ pub fn Space.new(inputs: [Input], groups: [Group]) -> Space fails InputError {
     axis_of_input.push(factor.axes[factor.axes.size - 1])
   }
 
+  for listed in always_measure {
+    name = if group_of.get(listed) is some(at) { groups[at].name } else { listed }
+    edit factor = factors.get(name) else fail :unknown_name(listed)
+    factor.is_always_measured = true
+  }
+
   Space { inputs, factors: factors.values(), axis_count, axis_of_input, quantiles }
+}
+
+pub fn Space.always_measured_count(self) -> Size {
+  @factors.count(factor => factor.is_always_measured)
 }
 
 // Turns a position on each axis into a value for each input.

@@ -1,0 +1,107 @@
+// Runs whole studies with a list of inputs to always measure.
+import sensitivity { Group, Outcome, Report, Run, Setup, Study }
+import ./helpers { even, one_of, report_of, run_all, setup_of }
+
+fn six_inputs(always_measure: [Text], seed: Int) -> Setup {
+  inputs = ["a", "b", "c", "d", "e", "f"].map(name => even(name))
+  Setup { ..setup_of(inputs, 3000, seed), always_measure }
+}
+
+fn a_plus_b(run: Run) -> Outcome { :value(run.values[0] + run.values[1]) }
+
+fn runs_and_report(setup: Setup) -> (List<Run>, Report) {
+  var study = Study.new(setup)
+  runs = run_all(edit study, a_plus_b)
+  (runs, study.report())
+}
+
+fn measured(report: Report) -> List<Text> { report.shares.map(share => share.name).sorted() }
+
+test "a rare switch that's listed is always measured" {
+  others: List<Text> = List.filled_by(27, at => "x{at}")
+  switch = one_of("switch", [(0.0, 19.0), (1.0, 1.0)])
+  inputs = [even("a"), even("b"), switch] + others.map(name => even(name))
+  var sound = 0
+  for seed in 1..=100 {
+    setup = Setup { ..setup_of(inputs, 3000, seed), always_measure: ["switch"] }
+    report = report_of(setup, run => :value(run.values[0] + run.values[1] + 1.3 * run.values[2]))
+    share = report.shares.first_where(one => one.name == "switch")
+    expect share is not none
+    if share?.verdict == :matters and report.safe_to_fix.sorted() == others.sorted() { sound += 1 }
+  }
+
+  expect sound >= 95
+}
+
+test "a listed input that does nothing is negligible, and safe to fix" {
+  seed = each(1..=100)
+  report = report_of(six_inputs(["c"], seed), a_plus_b)
+  expect measured(report) == ["a", "b", "c"] and report.screened_out?.inputs == ["d", "e", "f"]
+  expect report.shares[2].name == "c" and report.shares[2].verdict == :negligible
+  expect "{report}".ends_with("The shares rest on 400 of 400 blocks.")
+  expect report.screening.any(
+    effect => effect.name == "c" and effect.mu_star == 0.0 and effect.mu == 0.0
+  )
+  expect report.screening == report_of(six_inputs([], seed), a_plus_b).screening
+  expect report.safe_to_fix.sorted() == ["c", "d", "e", "f"]
+}
+
+test "the list's order and its repeats don't matter" {
+  seed = each(1..=100)
+  expect runs_and_report(six_inputs(["c", "a", "c"], seed))
+    == runs_and_report(six_inputs(["c"], seed))
+  expect runs_and_report(six_inputs(["e", "c"], seed))
+    == runs_and_report(six_inputs(["c", "e"], seed))
+}
+
+test "listing inputs that pass screening changes nothing" {
+  seed = each(1..=100)
+  (runs, report) = runs_and_report(six_inputs(["b", "a"], seed))
+  expect report.screened_out?.inputs == ["c", "d", "e", "f"] and report.blocks_used == 480
+  expect (runs, report) == runs_and_report(six_inputs([], seed))
+}
+
+test "the one input that the list would leave screened out gets its own share" {
+  report = report_of(six_inputs(["c", "d", "e"], each(1..=100)), a_plus_b)
+  expect measured(report) == ["a", "b", "c", "d", "e", "f"]
+  expect report.screened_out is none and report.blocks_used == 300
+}
+
+test "a member's name stands for its group" {
+  seed = each(1..=100)
+  groups: List<Group> = [Group { name: "g", members: ["c", "d"] }]
+  (runs, report) = runs_and_report(Setup { ..six_inputs(["g"], seed), groups })
+  expect measured(report) == ["a", "b", "g"] and report.screened_out?.inputs == ["e", "f"]
+  expect (runs, report) == runs_and_report(Setup { ..six_inputs(["d"], seed), groups })
+}
+
+test "a listed input that's linked to failures isn't safe to fix" {
+  reports = List.filled_by(100, at => {
+    report_of(six_inputs(["c"], at + 1), run => {
+      if run.values[2] > 0.8 { :failed("crashed") } else { a_plus_b(run) }
+    })
+  })
+
+  for report in reports {
+    expect measured(report).has("c")
+    expect report.linked_to_failures.has("c") and not report.safe_to_fix.has("c")
+  }
+
+  expect reports.count(report => report.safe_to_fix.sorted() == ["d", "e", "f"]) >= 90
+}
+
+test "a name that's neither an input's nor a group's is refused" {
+  setup = six_inputs(["c", "z"], each(1..=100))
+  expect Study.new(setup) fails :unknown_name("z")
+  _ = Study.new(setup) catch e {
+    expect "{e}" == "always_measure lists z, which isn't an input or a group"
+  }
+}
+
+test "a budget that's too small for the list is refused, and a group counts once" {
+  groups: List<Group> = [Group { name: "g", members: ["c", "d"] }]
+  setup = Setup { ..six_inputs(["c", "d", "g", "e", "e"], 1), groups }
+  expect Study.new(Setup { ..setup, budget: 349 }) fails :budget_too_small(350)
+  report = report_of(Setup { ..setup, budget: 350 }, a_plus_b)
+  expect measured(report) == ["e", "g"] and report.blocks_used == 64
+}
