@@ -23,9 +23,10 @@ fn exact(input: Int) -> (F64, F64) {
   (own, own * mean_square / (1.0 + variances[input]))
 }
 
-fn report_of(budget: Int, seed: Int, threshold: F64) -> Report {
+fn report_of(budget: Int, seed: Int, threshold: F64, always_measure: [Text] = []) -> Report {
   inputs = List.filled_by(damping.size, at => Input { name: "x{at}", low: 0.0, high: 1.0 })
-  var study = Study.new(Setup { inputs, budget, randomness: :seed(seed), threshold })
+  var study =
+    Study.new(Setup { inputs, budget, randomness: :seed(seed), threshold, always_measure })
   while not study.is_done() {
     for run in study.pending(limit: 1000) { study.record(run.id, :value(g_function(run.values))) }
   }
@@ -43,6 +44,18 @@ fn check_a_million_runs() {
   }
 
   if report.safe_to_fix.size != 27 { panic("the 27 weakest inputs should be safe to fix") }
+}
+
+fn check_a_million_runs_with_a_list() {
+  weak: List<Text> = List.filled_by(20, at => "x{at + 10}")
+  report = report_of(1_000_000, 1, 0.05, weak)
+  total = exact(10).1
+  for name in weak {
+    share = report.shares.first_where(one => one.name == name) else panic("{name} has no share")
+    if not (share.total.estimate / total).is_near(1.0, 0.2) {
+      panic("a share is far from its exact value")
+    }
+  }
 }
 
 // With the threshold exactly at x2's total effect, one study in forty should call it negligible.
@@ -94,6 +107,7 @@ fn check_a_million_uneven_runs() {
 
 fn main() {
   check_a_million_runs()
+  check_a_million_runs_with_a_list()
   check_false_verdicts()
   check_a_million_uneven_runs()
 }

@@ -1,6 +1,7 @@
 // Runs whole studies with a list of inputs to always measure.
-import sensitivity { Group, Outcome, Report, Run, Setup, Study }
-import ./helpers { even, one_of, report_of, run_all, setup_of }
+import random
+import sensitivity { Group, Outcome, Report, Run, Setup, SetupError, Study }
+import ./helpers { even, one_of, report_of, run_all, setup_of, unit_setup }
 
 fn six_inputs(always_measure: [Text], seed: Int) -> Setup {
   inputs = ["a", "b", "c", "d", "e", "f"].map(name => even(name))
@@ -104,4 +105,50 @@ test "a budget that's too small for the list is refused, and a group counts once
   expect Study.new(Setup { ..setup, budget: 349 }) fails :budget_too_small(350)
   report = report_of(Setup { ..setup, budget: 350 }, a_plus_b)
   expect measured(report) == ["e", "g"] and report.blocks_used == 64
+}
+
+test "a listed input is measured after an outage, on the smallest budget" {
+  report = report_of(Setup { ..unit_setup(30, 411), always_measure: ["x29"] }, run => {
+    if run.method == :morris { :failed("down") } else { a_plus_b(run) }
+  })
+
+  expect measured(report) == ["x29"]
+}
+
+data Drawn { weight: u8, is_grouped: Bool, is_listed: Bool }
+type Model = List<Drawn> where 1 <= it.size <= 12
+type Percent = Int where 0 <= it <= 100
+
+test "whatever fails in screening, each listed input is moved alone or with its group, and has a share" (
+  model: Model,
+  extra: u8,
+  failing: Percent,
+  seed: Int,
+) {
+  all = List.filled_by(model.size, at => at)
+  (grouped, listed) =
+    (all.filter(at => model[at].is_grouped), all.filter(at => model[at].is_listed))
+  var setup = Setup { ..unit_setup(model.size, 0, seed), always_measure: listed.map(at => "x{at}") }
+  if not grouped.is_empty() {
+    setup.groups.push(Group { name: "g", members: grouped.map(at => "x{at}") })
+  }
+
+  _ = Study.new(setup) catch SetupError.budget_too_small(needed) { setup.budget = needed + extra }
+
+  var study = Study.new(setup), rng = random.stream(seed, -1)
+  runs = run_all(edit study, run => {
+    if run.method == :morris and rng.chance(F64(failing) / 100.0) { return :failed("crashed") }
+    :value(run.values[0] + all.sum(at => F64(model[at].weight) * run.values[at]))
+  })
+
+  report = study.report()
+  expect runs.size <= setup.budget and report.blocks_used >= 64
+  measuring = runs.filter(run => run.method == :sobol)
+  block = measuring[..measuring.size / report.blocks_used]
+  moves = block.map(run => all.filter(at => run.values[at] != block[0].values[at]))
+  for input in listed {
+    together = if model[input].is_grouped { grouped } else { List.filled(1, input) }
+    expect moves.has(together)
+    expect report.shares.any(share => share.inputs == together.map(at => "x{at}"))
+  }
 }
