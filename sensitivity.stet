@@ -91,6 +91,7 @@ pub type Study {
   measuring: Measuring? = none,
 }
   claim identical(@space.inputs, @setup.inputs)
+  claim @space.always_measures(@setup.always_measure, @setup.groups)
   claim (@measuring is not none) == @screening.ledger.is_done()
   // The ids start at 0, the second stage's follow the first's, and they all fit in the budget.
   claim @screening.plan.layout.first_run == 0 and @screening.plan.layout.fits_in(@setup.budget)
@@ -100,6 +101,7 @@ pub type Study {
   }
   claim @screening.ledger.layout == @screening.plan.layout
   claim if @measuring is some(second) { second.stage.ledger.layout == second.stage.plan.layout }
+  claim if @measuring is some(second) { second.selection.keeps_listed(@space.factors) }
   // The second stage's plan depends on no outcomes but those of the first's complete blocks.
   claim if @measuring is some(second) { @screening.ledger.are_complete_blocks(second.screened) }
   claim if @measuring is some(second) {
@@ -251,6 +253,9 @@ pub fn Study.report(self) -> Report fails Unfinished | EstimateError {
     }
   }
 
+  // Each name that's listed to always measure has its own share, or its group has.
+  claim if succeeds { @has_listed_in(result.shares) }
+
   // Only a total's upper end makes it negligible, or its inputs safe to fix.
   claim if succeeds {
     every share in result.shares {
@@ -340,6 +345,7 @@ pub fn Study.report(self) -> Report fails Unfinished | EstimateError {
   screened = ledger.into_outputs(@screening.ledger.complete_blocks())
   indices = sobol.divide(blocks, screened, @setup.confidence)
   ranked = @kept_shares(selection, indices).sorted_by(share => -share.total.estimate)
+  prove @has_listed_in(ranked)
   screened_out = @screened_share(selection, indices)
   var all = copy ranked
   if screened_out is some(share) { all.push(share) }
@@ -380,6 +386,7 @@ fn plan_measuring(
   blocks: [Complete],
 ) -> (Selection, Plan) {
   claim result.1.layout.first_run == first.layout.end() and result.1.layout.fits_in(setup.budget)
+  claim result.0.keeps_listed(inputs.factors)
 
   // Screening loses none of the blocks.
   claim before morris.screen(_, trials, _, _) {
@@ -421,6 +428,13 @@ fn barred_by(linked: [Text], untried: [Untried], groups: [Group]) -> Set<Text> {
 }
 
 fn Study.kept_shares(self, selection: Selection, indices: [sobol.Indices]) -> List<Share> {
+  proved require selection.keeps_listed(@space.factors)
+
+  claim @has_listed_in(result)
+  claim every share in result {
+    (share.verdict is :negligible) == (share.total.high < @setup.threshold)
+  }
+
   List.filled_by(selection.kept.size, at => {
     factor = @space.factors[selection.kept[at]]
     shares.judge(factor.name, factor.inputs, indices[at], @setup.threshold)
@@ -464,6 +478,14 @@ spec fn Study.has_failed(self, failure: Failure) -> Bool {
     and (@run(id) returns _ and identical(failure.run, @run(id)))
     and failure.block_size == layout.block_size
     and failure.block_start == id - (id - layout.first_run) % layout.block_size
+}
+
+// Whether each name to always measure has one of these shares, or its group has.
+spec fn Study.has_listed_in(self, measured: [Share]) -> Bool {
+  opaque
+  every name in @setup.always_measure {
+    any share in measured { space.stands_for(name, share.name, @setup.groups) }
+  }
 }
 
 // Whether neither an input nor any member of its group is among these.

@@ -36,6 +36,8 @@ pub data Selection { effects: List<Effect>, kept: List<Int>, screened_out: List<
 pub fn screen(factors: [Factor], trials: [Trial], threshold: F64, max_shares: Int) -> Selection {
   require max_shares >= 1
 
+  claim result.keeps_listed(factors)
+
   listed =
     Set.of(List.filled_by(factors.size, at => at).filter(at => factors[at].is_always_measured))
 
@@ -104,6 +106,10 @@ fn select(
   max_shares: Int,
   listed: Set<Int> = Set(),
 ) -> Selection {
+  claim every factor in 0..found.size {
+    if listed.has(factor) { result.kept.has(factor) }
+  }
+
   allowed = found.filter_map(weight => weight).sum() * threshold * screened_part_of_threshold
 
   // A factor with no weight counts as just too strong to screen out, unless the budget has to.
@@ -129,3 +135,11 @@ fn select(
 }
 
 fn mean(numbers: [F64]) -> F64 { numbers.sum() / F64(numbers.size) }
+
+// Whether each factor that's always measured is kept.
+pub spec fn Selection.keeps_listed(self, factors: [Factor]) -> Bool {
+  opaque
+  every at, factor in factors {
+    if factor.is_always_measured { @kept.has(at) }
+  }
+}

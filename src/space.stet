@@ -67,6 +67,8 @@ pub type Space {
 
 pub fn Space.new(inputs: [Input], groups: [Group], always_measure: [Text] = []) -> Space
     fails InputError {
+  claim if succeeds { result.always_measures(always_measure, groups) }
+
   if inputs.is_empty() { fail :no_inputs }
   quantiles = inputs.map(input => input.quantiles())
   check_names(inputs, groups)
@@ -74,6 +76,8 @@ pub fn Space.new(inputs: [Input], groups: [Group], always_measure: [Text] = []) 
 
   var factors = Map<Text, Factor>(), axis_of_input = List<Int>(), axis_count = 0
   for input in inputs {
+    invariant every key, one in factors { one.name == key }
+
     group = group_of.get(input.name)
     name = if group is some(at) { groups[at].name } else { input.name }
     edit factor = factors.get_or_insert(name, Factor { name })
@@ -87,7 +91,12 @@ pub fn Space.new(inputs: [Input], groups: [Group], always_measure: [Text] = []) 
     axis_of_input.push(factor.axes[factor.axes.size - 1])
   }
 
-  for listed in always_measure {
+  for done, listed in always_measure {
+    invariant every key, one in factors { one.name == key }
+    invariant every earlier in always_measure[..done] {
+      any key, one in factors { one.is_always_measured and stands_for(earlier, key, groups) }
+    }
+
     name = if group_of.get(listed) is some(at) { groups[at].name } else { listed }
     edit factor = factors.get(name) else fail :unknown_name(listed)
     factor.is_always_measured = true
@@ -174,6 +183,10 @@ fn check_names(inputs: [Input], groups: [Group]) fails InputError {
 
 // Maps the name of each grouped input to its group's index.
 fn groups_by_member(inputs: [Input], groups: [Group]) -> Map<Text, Int> fails InputError {
+  claim if succeeds {
+    every member, at in result { 0 <= at < groups.size and groups[at].members.has(member) }
+  }
+
   names = Set.of(inputs.map(input => input.name))
   var group_of = Map<Text, Int>()
   for at, group in groups {
@@ -186,6 +199,20 @@ fn groups_by_member(inputs: [Input], groups: [Group]) -> Map<Text, Int> fails In
   }
 
   group_of
+}
+
+// Whether a name is a factor's own, or that of one of its members.
+pub spec fn stands_for(name: Text, factor: Text, groups: [Group]) -> Bool {
+  name == factor or any group in groups { group.name == factor and group.members.has(name) }
+}
+
+pub spec fn Space.always_measures(self, names: [Text], groups: [Group]) -> Bool {
+  opaque
+  every name in names {
+    any factor in @factors {
+      factor.is_always_measured and stands_for(name, factor.name, groups)
+    }
+  }
 }
 
 // Whether the model may be given this value.
