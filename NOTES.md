@@ -5,6 +5,8 @@
   any other that's too small. Going on with fewer would give wide intervals, or no report.
 - **When shares run short, should a weak input on that list push out a strong one that isn't?** It
   does, even the strongest. Keeping both would need more runs, or risk the report if many fail.
+- **Should a study stop early if failures make a report unlikely for so long a list?** It goes on,
+  and may spend the budget for no report. README.md has figures.
 
 ## Rules that must always hold
 1. However many runs fail, I'm never asked for more than my budget, over both stages together.

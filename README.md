@@ -49,6 +49,33 @@ An input's **own** effect is the part of the variance that it explains alone. It
 | `randomness` | `:seed(n)`, or `:numbers(list)` with your own independent numbers from 0 to 1. The budget times the number of inputs is always enough. |
 | `threshold` | The total effect below which an input is negligible. It's 0.05 by default. |
 | `confidence` | The level of each interval. It's 0.95 by default. |
+| `always_measure` | The names of inputs or groups that are never screened out. It's empty by default. |
+
+## Inputs to always measure
+```stet
+setup = Setup { inputs, budget: 3000, randomness: :seed(1), always_measure: ["switch"] }
+```
+List an input if you need its share however small that is, or if it acts so rarely that screening
+may miss it. Among thirty inputs, a switch that's on one time in twenty, and has a third of the
+variance, was screened out in 23 of 100 studies of 3,000 runs, and then nothing was safe to fix.
+Once listed, it mattered in all 100, and the 27 idle inputs were safe to fix.
+
+- A member's name stands for its whole group. Order and repeats don't matter, and `Study.new`
+  refuses a name that's neither an input's nor a group's.
+- A listed input still takes part in screening. It's ranked, judged and printed like any other, so
+  it may be negligible and safe to fix.
+- If just one input or group would be left screened out, it gets its own share too.
+
+**Keep the list short,** since each share makes every measuring block one run longer.
+- Fewer blocks give wider intervals, and so fewer inputs to fix. With the switch and nine idle
+  inputs listed, about 18 of those 27 were safe to fix.
+- The smallest budget grows by up to 64 runs for each listed input or group after the first. Listing
+  all thirty takes 2,203. A smaller budget is refused, with the number that it would take.
+- If the budget or failures leave too few shares, the listed inputs get them first. So even the
+  strongest of the others may be screened out.
+- Longer blocks are lost more often, and the list is kept even if that costs the report. With one
+  run in ten failing, 97 of those 100 studies had a report with ten inputs listed, and 2 with
+  fifteen.
 
 ## Distributions
 ```stet
@@ -146,7 +173,7 @@ failures too.
 **How many failures a study can bear.** A screening block has at most six runs. The study works out
 a rate of failure from how many of those it lost, and measures fewer shares, in shorter blocks, if
 it would otherwise expect fewer than 50 to survive. A report needs 30. These figures are from 1,000
-studies of thirty inputs, whose runs failed at random.
+studies of thirty inputs, with none to always measure, whose runs failed at random.
 
 | Runs that fail | 2% | 10% | 20% | 30% | 40% | 50% |
 |-|-|-|-|-|-|-|
@@ -222,6 +249,9 @@ These hold for every call that returns. That no call panics isn't proved.
   whatever they are and whether or not they come.
 - **Getting a report.** A finished study has one exactly when at least 30 measuring blocks survive,
   and their base runs don't all have the same output. Its shares are ranked by their totals.
+- **Inputs to always measure.** For each name that you list, every report has a share with that
+  name, or with the name of a group that it's in. That the share's runs move just those inputs, and
+  which others are screened out, are only tested.
 - **The threshold.** A share is called negligible exactly when its total's upper end is below the
   threshold. The inputs that are safe to fix are those of negligible shares whose upper ends add up
   to less than the threshold, apart from any that a link or an untried choice rules out. Whether an
@@ -229,8 +259,9 @@ These hold for every call that returns. That no call panics isn't proved.
 - **Links.** An input that a report links to failures is never safe to fix, and nor is any member of
   its group. With no failures, nothing is linked. Finding the links is only tested.
 - **Untried choices.** If no run of a surviving measuring block has one of your choices, the report
-  lists it, and neither its input nor any member of its group is safe to fix. That the report lists
-  no other choice, and the list's order, are only tested.
+  lists it, and neither its input nor any member of its group is safe to fix. `untried_choices()`
+  answers exactly when the study is done, and lists each such choice too. If there's a report, the
+  two lists are the same. That they have no other choice, and their order, are only tested.
 - **Where to hold it.** `hold_at` has just the inputs that are safe to fix, each at a finite value
   in its range, and for choices, a listed one. That it's the median is only tested.
 
@@ -240,6 +271,8 @@ These hold for every call that returns. That no call panics isn't proved.
 - That values follow their distributions, and that a bad one is refused. A normal's are compared
   with exact ones, out to 35 standard deviations.
 - That even inputs get the same runs and printed report as before there were distributions.
+- That an empty `always_measure` gives the same runs and printed report as before there was one, and
+  that an unknown name, or a budget that's too small for the list, is refused.
 - That screening moves every input about equally often, and pairs each block's outputs with that
   block's own inputs and steps.
 - Which inputs are linked to failures, and how many failures a study bears. test/failures.stet and
