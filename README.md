@@ -227,35 +227,33 @@ removes one value in 1,000, and half of this input's variance. If the whole tail
 logarithm of your output, or treat the intervals and the verdicts as rough.
 
 ## What's proved
-These hold for every call that returns. That no call panics isn't proved.
+These hold for every call that returns. That no call panics isn't proved. Two things about a report
+are only tested: that its printed form matches its fields, and that each share measures just the
+inputs that it names.
 
-- **The budget.** Every run that's handed out has an id from 0 up to, and not including, the budget.
-  The stages share no ids, and an id always stands for the same values. So there are never more runs
-  than that. A run isn't handed out twice in one batch, or once it has an outcome, and some run is
-  pending until the study is done.
+- **The budget.** You're never asked for more different runs than your budget, over both stages. Ids
+  count from 0, and each always stands for the same values. A run isn't handed out twice in one
+  batch, or once it has an outcome, and some run is pending until the study is done.
 - **Batches.** `pending` keeps to `from` and `limit`, and passes over no run that's still needed.
 - **The ranges.** Every run that's handed out has a finite value for each of your inputs, inside its
-  range. For choices, it's exactly one that you listed. That no other distribution's formula gave
-  NaN is checked on every call.
+  range. For choices, it's exactly one that you listed. For other distributions, that it isn't NaN
+  is checked on every call.
 - **Outcomes.** `record` refuses only an unplanned run or a different outcome. Otherwise it keeps
   the outcome, and changes no other.
-- **Order.** The same results give the same report, bit for bit, in any order that `record` accepts
-  and however often each is repeated. If they give no report in one such order, they give none in
-  any. Two finished studies that never gave one run different outcomes have the same report, apart
-  from its `failures`, whichever runs of the lost blocks each evaluated.
+- **Order.** With the same setup, the same results give exactly the same report, or always none.
+  That's so in any order that `record` accepts, and however often each is repeated. Whether you
+  evaluate the rest of a lost block can only change the report's `failures`.
 - **Failed runs.** A report lists every run that failed, once, with its values, its reason and its
-  block, and lists no other. Each stage's estimates start from every block in which no run failed,
-  once, and from no other. The finite values in a failed run's block have no effect on the report,
-  whatever they are and whether or not they come.
+  block, and lists no other. Each stage's estimates start from just the blocks in which no run
+  failed, once each. The outputs of a lost block's successful runs have no effect on the report.
 - **Getting a report.** A finished study has one exactly when at least 30 measuring blocks survive,
-  and their base runs don't all have the same output. Its shares are ranked by their totals.
+  and their first runs don't all have the same output. Its shares are ranked by their totals.
 - **Inputs to always measure.** For each name that you list, every report has a share with that
-  name, or with the name of a group that it's in. That the share's runs move just those inputs, and
-  which others are screened out, are only tested.
+  name, or with the name of a group that it's in. Which others are screened out is only tested.
 - **The threshold.** A share is called negligible exactly when its total's upper end is below the
-  threshold. The inputs that are safe to fix are those of negligible shares whose upper ends add up
-  to less than the threshold, apart from any that a link or an untried choice rules out. Whether an
-  upper end is really above the true share is only tested.
+  threshold. Inputs are only called safe to fix if their shares are negligible, and those shares'
+  upper ends add up to less than the threshold. That the list has as many as would fit, and that an
+  upper end is really above the true share, are only tested.
 - **Links.** An input that a report links to failures is never safe to fix, and nor is any member of
   its group. With no failures, nothing is linked. Finding the links is only tested.
 - **Untried choices.** If no run of a surviving measuring block has one of your choices, the report
@@ -282,6 +280,5 @@ These hold for every call that returns. That no call panics isn't proved.
   inputs' names. These are tried on generated inputs and groups.
 - That a good setup is accepted, that enough random numbers are asked for, and that a study finishes
   and uses nearly all of its budget.
-- That no further share would fit in the list of inputs to fix.
 
 That each interval is in order, and within 0 to 1, is checked at run time.
