@@ -1,7 +1,7 @@
-// Pins studies to what they gave before inputs had distributions, or could be always measured.
+// Pins studies to the runs, estimates, links and failures that earlier versions gave.
 import random
-import sensitivity { Group, Input, Randomness, Setup, Study }
-import ./helpers { run_all, unit_setup }
+import sensitivity { Group, Input, Randomness, Run, Setup, Study }
+import ./helpers { one_of, run_all, unit_setup }
 
 const inputs: List<Input> = [
   Input { name: "a", low: -1.0, high: 5.0 },
@@ -13,8 +13,35 @@ const inputs: List<Input> = [
   Input { name: "g", low: -7.0, high: -6.5 },
 ]
 
-// Returns a checksum of every bit of every run's values, and the printed report.
-fn fingerprint(take randomness: Randomness) -> (u64, Text) {
+// Covers every bit of every run's values.
+fn checksum_of(runs: [Run]) -> u64 {
+  var checksum: u64 = 0
+  for value in runs.flat_map(run => run.values) { checksum = checksum *% 1_000_003 +% value.bits() }
+  checksum
+}
+
+// Covers all that a finished study says, but for its intervals and what follows from them.
+fn checksum_of_findings(study: Study) -> u64 {
+  findings =
+    "{study.failures()} {study.untried_choices()} " + (estimates_and_links(study) catch e { "{e}" })
+  var checksum: u64 = 0
+  for byte in findings.bytes { checksum = checksum *% 1_000_003 +% u64(byte) }
+  checksum
+}
+
+fn estimates_and_links(study: Study) -> Text {
+  report = study.report()
+  var shares = copy report.shares
+  if report.screened_out is some(rest) { shares.push(rest) }
+  estimates = shares.map(share => {
+    (share.inputs, share.total.estimate, share.own.estimate, share.interactions.estimate)
+  })
+
+  "{estimates} {report.screening} {report.linked_to_failures} {report.blocks_used} {report.blocks_planned}"
+}
+
+// Returns the checksums of a study's runs and of its findings.
+fn fingerprint(take randomness: Randomness) -> (u64, u64) {
   groups: List<Group> = [
     Group { name: "tight", members: ["b", "c"], in_lockstep: true },
     Group { name: "loose", members: ["e", "f"] },
@@ -24,31 +51,16 @@ fn fingerprint(take randomness: Randomness) -> (u64, Text) {
     if run.values[5] > 85.0 { :failed("crashed") } else { :value(run.values[0] * run.values[1]) }
   })
 
-  var checksum: u64 = 0
-  for value in runs.flat_map(run => run.values) { checksum = checksum *% 1_000_003 +% value.bits() }
-  (checksum, "{study.report()}")
+  (checksum_of(runs), checksum_of_findings(study))
 }
 
-test "even inputs keep their runs and their printed report" {
-  (checksum, printed) = fingerprint(:seed(1))
-  expect checksum == 10400051996367238308
-  expect printed == """
-    input           total %           own %             interactions %   verdict
-    a               82.2 (68.3-97.3)  65.2 (51.5-79.8)  17.0 (5.4-29.9)  matters
-    tight           27.3 (20.9-34.6)  14.1 (5.1-23.2)   13.2 (5.2-21.8)  matters
-    (screened out)   0.0 (0.0-1.4)     0.0 (0.0-1.4)     0.0 (0.0-1.4)   negligible
-
-    Screened out: d, e, f, g
-    Safe to hold fixed: d, g
-    Linked to failures: f
-    The shares rest on 263 of 320 blocks.
-    187 runs failed, starting with run 76: crashed
-    """
+test "even inputs keep their runs and their findings" {
+  expect fingerprint(:seed(1)) == (10400051996367238308, 831915251848107569)
 }
 
 test "even inputs keep their runs with the user's own numbers, including 0 and 1" {
   numbers = List.filled_by(14_000, at => F64(at * 389 % 1001) / 1000.0)
-  expect fingerprint(:numbers(numbers)).0 == 8107596702965045453
+  expect fingerprint(:numbers(numbers)) == (8107596702965045453, 15276376327633516591)
 }
 
 test "with no list to always measure, tight budgets and failures screen out what they used to" {
@@ -63,13 +75,29 @@ test "with no list to always measure, tight budgets and failures screen out what
       if rng.chance(rate) { :failed("crashed") } else { :value(output) }
     })
 
-    printed = ("{study.report()}") catch e { "{e}" }
-    for value in runs.flat_map(run => run.values) {
-      checksum = checksum *% 1_000_003 +% value.bits()
-    }
-
-    for byte in printed.bytes { checksum = checksum *% 1_000_003 +% u64(byte) }
+    checksum = checksum *% 1_000_003 +% checksum_of(runs) +% checksum_of_findings(study)
   }
 
-  expect checksum == 2793298196002992816
+  expect checksum == 5774937941150288627
+}
+
+test "uneven inputs and a pass-or-fail output keep their runs and their findings" {
+  uneven: List<Input> = [
+    Input { name: "a", distribution: :normal(0.0, 1.0) },
+    Input { name: "b", low: 0.0, distribution: :log_normal(0.0, 0.5) },
+    one_of("c", [(0.0, 4.0), (1.0, 1.0)]),
+  ]
+  var rng = random.new(1)
+  numbers = List.filled_by(3000, _ => F64(1 + rng.below(99)) / 100.0)
+  var study = Study.new(Setup { inputs: uneven, budget: 1000, randomness: :numbers(numbers) })
+  runs = run_all(edit study, run => {
+    if run.values[1] > 2.0 {
+      :failed("crashed")
+    } else {
+      :value(if run.values.sum() > 1.5 { 1.0 } else { 0.0 })
+    }
+  })
+
+  expect (checksum_of(runs), checksum_of_findings(study))
+    == (2811701597639009699, 8504803811516104339)
 }
