@@ -14,8 +14,9 @@ test "the borehole's intervals hold its exact shares" {
     expect share.total.low <= exact[at].2 <= share.total.high
   }
 
-  expect report.safe_to_fix
-    == ["reach", "upper transmissivity", "lower transmissivity", "conductivity"]
+  // The conductivity's upper end of 1.7% and the others' 0.4% don't fit under 2% together.
+  expect report.shares[3].verdict == :negligible
+  expect report.safe_to_fix == ["reach", "upper transmissivity", "lower transmissivity"]
 }
 
 test "the radius has a smaller share with its usual bell curve" {

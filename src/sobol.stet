@@ -4,6 +4,7 @@
 // last of the point with everything moved. Papers call them f(A), f(AB_i) and f(B).
 
 import ./jackknife { Estimate }
+import ./jumps { Jumps }
 import ./scale { Scale }
 
 // With fewer blocks, a standard error is itself too uncertain to give an interval.
@@ -55,13 +56,22 @@ pub fn divide(blocks: [List<F64>], screening: [List<F64>], confidence: F64) -> L
 
   all_moved = blocks.map(outputs => outputs[outputs.size - 1])
   critical = jackknife.critical_value(confidence)
-  unseen = Unseen.new(base, all_moved, extremes([blocks, screening]), confidence)
-  List.filled_by(blocks[0].size - 2, share => {
+
+  // This is the "rule of three". An event that a sample lacks may be due this many times in one.
+  misses = (2.0 / (1.0 - confidence)).ln()
+  unseen = Unseen.new(base, all_moved, extremes([blocks, screening]), misses)
+  var indices = List<Indices>(), seen = List<Jumps>()
+  for share in 0..blocks[0].size - 2 {
     share_moved = blocks.map(outputs => outputs[share + 1])
     own = own_effect(standardize([base, share_moved, all_moved]))
-    total = total_effect(standardize([base, share_moved]))
-    with_intervals(own, total, critical, unseen)
-  })
+    pair = standardize([base, share_moved])
+    indices.push(with_intervals(own, total_effect(pair), critical, unseen))
+    seen.push(Jumps.between(pair[0], pair[1]))
+  }
+
+  ends = standardize([base, all_moved])
+  missed = misses * jumps.possible(seen, Jumps.between(ends[0], ends[1]), base)
+  indices.map(found => found.allowing_for_jumps(missed))
 }
 
 fn are_all(blocks: [List<F64>], value: F64) -> Bool {
@@ -119,9 +129,7 @@ fn extremes(stages: [[List<F64>]]) -> [F64; 2] {
 }
 
 // A total needs f(A) to have met the extremes, and an own effect needs both f(A) and f(B) to.
-fn Unseen.new(base: [F64], all_moved: [F64], met: [F64; 2], confidence: F64) -> Unseen {
-  // This is the "rule of three". An event that a sample lacks may be due this many times in one.
-  misses = (2.0 / (1.0 - confidence)).ln()
+fn Unseen.new(base: [F64], all_moved: [F64], met: [F64; 2], misses: F64) -> Unseen {
   total = max(unvisited_variance(base, misses), outlying_variance(base, met, misses))
   Unseen { total, own: max(total, outlying_variance(all_moved, met, misses)) }
 }
@@ -188,4 +196,27 @@ fn Interval.around(estimate: F64, ends: (F64, F64), unseen: F64) -> Interval {
   below = max(estimate - ends.0, 0.0).hypot(estimate * unseen)
   above = max(ends.1 - estimate, 0.0).hypot(unseen)
   Interval { estimate, low: max(estimate - below, 0.0), high: min(estimate + above, 1.0) }
+}
+
+// Stretches the intervals to where they'd be with the jumps that the sample may lack, which would
+// add `missed` to the total. With many jumps in the sample, they already reach further.
+fn Indices.allowing_for_jumps(self, missed: F64) -> Indices {
+  // A total counts half of a jump's square. Either of its parts may count all of it, and so may the
+  // variance, in a block where the share changes nothing.
+  whole = 2.0 * missed
+  total = @total.stretched(added_share: missed, added_variance: whole)
+  of_part = min(whole, total.high)
+  Indices {
+    own: @own.stretched(added_share: of_part, added_variance: whole),
+    interactions: @interactions.stretched(added_share: of_part, added_variance: whole),
+    total,
+  }
+}
+
+fn Interval.stretched(self, added_share: F64, added_variance: F64) -> Interval {
+  Interval {
+    estimate: @estimate,
+    low: min(@low, @estimate / (1.0 + added_variance)),
+    high: max(@high, min(@estimate + added_share, 1.0)),
+  }
 }

@@ -61,8 +61,17 @@ test "the output's unit and offset don't matter" {
 }
 
 test "an input that never moved the output may still have a small effect" {
-  unused = divide(sample(1, 100, (x, _, _) => x), [], 0.95)[2].total
+  unused = divide(sample(1, 100, (x, y, _) => x + y), [], 0.95)[2].total
   expect unused.estimate == 0.0 and unused.high.is_near(0.0369, 0.0001)
+}
+
+test "that effect may be larger if another input moves the output far by itself" {
+  expect divide(sample(1, 100, (x, _, _) => x), [], 0.95)[2].total.high.is_near(0.0603, 0.0001)
+
+  // Each jump from 0 to 1 would add about a fiftieth, and 3.69 of them may have been missed.
+  unused = divide(sample(1, 100, (x, _, _) => x.round()), [], 0.95)[2]
+  expect unused.total.high.is_near(0.0738, 0.002)
+  expect unused.own == unused.total and unused.interactions == unused.total
 }
 
 test "a sample that one block dominates is sure of nothing" {

@@ -127,18 +127,18 @@ fn main() -> u8 {
     check(skewed, 5000, least: 0.93, widest: 0.55),
     check(skewed, 25_000, least: 0.93, widest: 0.2),
     check(milder, 1000, least: 0.93, widest: 0.44),
-    check(wilder, 5000, least: 0.93, widest: 0.95),
-    check(event, 1000, least: 0.93, widest: 0.32),
+    check(wilder, 5000, least: 0.93, widest: 0.96),
+    check(event, 1000, least: 0.93, widest: 0.46),
     check(tail, 5000, least: 0.93, widest: 0.14),
-    check(spike, 10_000, least: 0.93, widest: 0.85),
-    check(spike, 25_000, least: 0.93, widest: 0.45, most_cleared: 0.0),
+    check(spike, 10_000, least: 0.93, widest: 0.89),
+    check(spike, 25_000, least: 0.93, widest: 0.58, most_cleared: 0.0),
     // These samples are often too small to meet the tail, which is the limit that README.md gives.
     check(tail, 1000, least: 0.87, widest: 0.32),
     // Only the studies that never meet the spike may be wrong. That's 60% of them with 1,000 runs,
     // and 7% with 5,000.
     check(spike, 1000, least: 0.38, widest: 0.46, most_cleared: 0.61),
-    check(spike, 5000, least: 0.91, widest: 0.9, most_cleared: 0.08),
-    check(bump, 5000, least: 0.91, widest: 0.3, most_cleared: 0.08),
+    check(spike, 5000, least: 0.91, widest: 0.92, most_cleared: 0.08),
+    check(bump, 5000, least: 0.91, widest: 0.36, most_cleared: 0.08),
   ]
   if passes.has(false) { 1 } else { 0 }
 }

@@ -10,7 +10,7 @@ const studies = 400
 const least_held = 0.917
 
 // Intervals from 0 to 1 would never miss, so their mean width is checked too.
-const widest = 0.5
+const widest = 0.42
 
 // There are three inputs. Each is 0, 1 or 2, and so is one digit of a cell's number in base 3.
 const names: List<Text> = ["a", "b", "c"]

@@ -1,4 +1,4 @@
-// Counts how often intervals hold when the output is 0 or 1, and checks that ordinary studies pay
+// Counts how often intervals hold when the output jumps, and checks that ordinary studies pay
 // little for that. README.md gives these figures.
 import sensitivity { Choice, Input, Interval, Report, Setup, Share, Study }
 
@@ -60,6 +60,17 @@ fn check_both_at_once(odds_against: F64, budget: Int) -> Bool {
   hold_enough(shares, own, 1.0 - own, 920) and mattered >= 900
 }
 
+// x0 now and then changes the sign of the others' sum, which is smooth.
+fn check_change_of_sign(others: Size, budget: Int, least: Int) -> Bool {
+  chance = 0.015
+  reports = reports_of(even_setup(others + 1, budget), x => {
+    x[1..].sum(value => value - 0.5) * if x[0] < chance { -1.0 } else { 1.0 }
+  })
+
+  Console.print("a rare change of sign in a sum of {others}, {budget} runs:")
+  hold_enough(shares_of("x0", reports), 0.0, 4.0 * chance * (1.0 - chance), least)
+}
+
 // Returns whether all but the first few of thirty inputs are nearly always safe to fix.
 fn clears_the_rest(strong: Int, reports: [Report]) -> Bool {
   idle: List<Text> = List.filled_by(30 - strong, at => "x{strong + at}")
@@ -90,6 +101,10 @@ fn main() -> u8 {
     check_pass_or_fail(0.08, threshold: 0.05, confidence: 0.999, budget: 1000, least: 990),
     check_both_at_once(4.0, 1000),
     check_both_at_once(9.0, 8000),
+    check_change_of_sign(1, 400, least: 920),
+    check_change_of_sign(2, 5000, least: 920),
+    // This jump is larger than any one input's usual ones, which is the limit that README.md gives.
+    check_change_of_sign(2, 600, least: 800),
     check_an_ordinary_sum(),
     check_an_ordinary_pass_or_fail(),
   ]
