@@ -37,9 +37,14 @@ pub spec fn Report.all_shares(self) -> [Share] {
   if @screened_out is some(rest) { @shares + [rest] } else { @shares }
 }
 
+// A link can be missed, so an input may be safe to fix by its share and still make runs fail.
+const caution = "Check the failed runs first: one of these inputs may be a cause."
+
 // A report prints as a table for people to read.
 Report is Shown {
   fn text(self) -> Text {
+    claim @failures.is_empty() or @safe_to_fix.is_empty() or result.contains(caution)
+
     var rows: List<List<Text>> = [["input", "total %", "own %", "interactions %", "verdict"]]
     for share in @shares { rows.push(row(share)) }
     if @screened_out is some(share) { rows.push(row(share)) }

@@ -38,3 +38,27 @@ test "there's no caution if nothing is safe to fix" {
 
   expect "{report}".contains("\nSafe to hold fixed: none\nThe shares rest on ")
 }
+
+type Strong = Int where 1 <= it <= 4
+type RunId = Int where 0 <= it < 1500
+type Failing = List<RunId> where it.size <= 40
+
+test "whichever runs fail, and however, a list to fix is followed by the caution" (
+  strong: Strong,
+  failing: Failing,
+  is_nan: Bool,
+  seed: Int,
+) {
+  var has_failed = false
+  report = report_of(unit_setup(4, 1500, seed), run => {
+    if not failing.has(run.id) { return :value(run.values[..strong].sum()) }
+    has_failed = true
+    if is_nan { :value(F64.nan()) } else { :failed("crashed") }
+  })
+
+  printed = "{report}"
+  lines = printed.lines()
+  list = lines.find_where(line => line.starts_with("Safe to hold fixed: ")) else panic("no list")
+  is_due = has_failed and lines[list] != "Safe to hold fixed: none"
+  for at, line in lines { expect (line == caution) == (is_due and at == list + 1) }
+}
