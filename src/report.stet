@@ -54,6 +54,7 @@ Report is Shown {
     lines.push(
       "Safe to hold fixed: {if @safe_to_fix.is_empty() { "none" } else { @safe_to_fix.join(", ") }}"
     )
+    if not @failures.is_empty() and not @safe_to_fix.is_empty() { lines.push(caution) }
     if not @linked_to_failures.is_empty() {
       lines.push("Linked to failures: {@linked_to_failures.join(", ")}")
     }

@@ -29,6 +29,7 @@ test "a printed report has its shares, the inputs to fix and its failures" {
 
     Screened out: b, c
     Safe to hold fixed: b, c
+    Check the failed runs first: one of these inputs may be a cause.
     The shares rest on 89 of 90 blocks.
     1 run failed, starting with run 7: diverged
     """

@@ -61,7 +61,8 @@ test "inputs that were screened out with a linked one are still safe to fix" {
   expect reports.all(
     report => report.linked_to_failures.has("e") and not report.safe_to_fix.has("e")
   )
-  lines = "\nSafe to hold fixed: c, d\nLinked to failures: e\n"
+  caution = "Check the failed runs first: one of these inputs may be a cause."
+  lines = "\nSafe to hold fixed: c, d\n{caution}\nLinked to failures: e\n"
   expect reports.count(report => "{report}".contains(lines)) >= 90
 }
 
