@@ -117,6 +117,15 @@ type Measuring { selection: Selection, stage: Stage, screened: ProofOnly<List<Co
 pub fn Study.new(take setup: Setup) -> Study fails SetupError | InputError | RandomnessError {
   claim if succeeds { identical(result.setup, old setup) }
 
+  // No study has both a normal or a log-normal, and a number that stands for the end of its tail.
+  claim if succeeds and (old setup).randomness is :numbers(numbers) {
+    every input in (old setup).inputs {
+      if input.distribution is :normal(_, _) | :log_normal(_, _) {
+        every number in numbers { 0.0 < number < 1.0 }
+      }
+    }
+  }
+
   if not (0.0 < setup.threshold < 1.0) { fail SetupError.bad_threshold }
   if not (0.0 < setup.confidence < 1.0) { fail SetupError.bad_confidence }
   inputs = Space.new(setup.inputs, setup.groups, setup.always_measure)

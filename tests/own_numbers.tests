@@ -37,3 +37,33 @@ test "other distributions accept 0 and 1" {
   first = Input { name: "a", low: 1.0, high: 2.0, distribution }
   expect refusal_of(rounded_setup(first, [(0, 0.0), (4, 1.0)])) is none
 }
+
+type Kind = even | normal | log_normal
+type Kinds = List<Kind> where 1 <= it.size <= 5
+type Quarters = Int where 0 <= it <= 4
+
+test "only a 0 or a 1 is refused, in the name of the first normal or log-normal, however it's cut off" (
+  kinds: Kinds,
+  width: Quarters,
+  number: Quarters,
+  place: u8,
+) {
+  inputs = List.filled_by(kinds.size, at => {
+    distribution: Distribution = match kinds[at] {
+      :even => :even
+      :normal => :normal(0.0, 1.0)
+      :log_normal => :log_normal(0.0, 1.0)
+    }
+
+    Input { name: "x{at}", low: 1.0, high: 1.0 + F64(width) / 4.0, distribution }
+  })
+
+  var numbers = List.filled(2000, 0.5)
+  numbers[place] = F64(number) / 4.0
+  refusal = refusal_of(Setup { inputs, budget: 400, randomness: :numbers(numbers) })
+  if number % 4 == 0 and kinds.find_where(kind => kind != :even) is some(first) {
+    expect refusal is some(message) and message.starts_with("x{first} is normal or log-normal")
+  } else {
+    expect refusal is none
+  }
+}
