@@ -137,6 +137,12 @@ pub fn Study.new(take setup: Setup) -> Study fails SetupError | InputError | Ran
   runs = Size.of(setup.budget) else fail SetupError.budget_too_large
   setup.randomness.check_supply(budget.most_blocks(runs, factors, listed), inputs.axis_count)
 
+  // Rounded numbers are often 0 or 1, which are so far out in a tail that they'd decide the
+  // ranking.
+  if setup.inputs.first_where(input => input.distribution.has_tails()) is some(tailed) {
+    setup.randomness.check_no_ends(tailed.name)
+  }
+
   screening = Stage.new(stage.screening(inputs, budget.screening(runs, factors, listed)))
   Study { setup, space: inputs, screening }
 }

@@ -22,6 +22,8 @@ pub fn Distribution.needs_finite_range(self) -> Bool {
   }
 }
 
+pub fn Distribution.has_tails(self) -> Bool { self is :normal(_, _) | :log_normal(_, _) }
+
 // This is empty unless it's a list of choices.
 pub fn Distribution.listed_values(self) -> List<F64> {
   if self is :choices(listed) { listed.map(choice => choice.value) } else { [] }

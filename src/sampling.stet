@@ -10,13 +10,17 @@ import random
 // budget times the number of inputs is always enough of them.
 pub type Randomness = seed(Int) | numbers(List<F64>)
 
-pub type RandomnessError = too_few_numbers(needed: i128) | bad_number(index: Int)
+pub type RandomnessError =
+  | too_few_numbers(needed: i128)
+  | bad_number(index: Int)
+  | number_at_end(input: Text, index: Int)
 
 RandomnessError is Shown {
   fn text(self) -> Text {
     match self {
       :too_few_numbers(needed) => "this study needs {needed} random numbers"
       :bad_number(index) => "the random number at index {index} isn't from 0 to 1"
+      :number_at_end(input, index) => "{input} is normal or log-normal, so give random numbers strictly between 0 and 1: the one at index {index} isn't"
     }
   }
 }
@@ -29,6 +33,14 @@ pub fn Randomness.check_supply(self, blocks: Size, axes: Size) fails RandomnessE
   needed: i128 = 2 * blocks * axes
   if numbers.size < needed { fail :too_few_numbers(needed) }
   if numbers.find_where(number => not (0.0 <= number <= 1.0)) is some(at) { fail :bad_number(at) }
+}
+
+// Fails in an input's name if any number is exactly 0 or 1.
+pub fn Randomness.check_no_ends(self, input: Str) fails RandomnessError {
+  :numbers(numbers) = self else return
+  if numbers.find_where(number => not (0.0 < number < 1.0)) is some(at) {
+    fail :number_at_end(input, at)
+  }
 }
 
 // Returns a block whose two points are independent, as Sobol's method needs.

@@ -27,20 +27,26 @@ test "each distribution gets its true share of a sum" {
   expect reports.all(report => report.untried_choices.is_empty())
 }
 
-test "random numbers of exactly 0 and 1 give finite values in each range" {
+test "the most extreme random numbers that are accepted give finite values in each range" {
+  // The first and the last of these inputs refuse 0 and 1 themselves.
+  (inputs, low, high) = each(
+    (one_of_each[1..4], 0.0, 1.0),
+    (one_of_each[..], F64.from_bits(1), 1.0 - F64.epsilon() / 2.0),
+  )
   var rng = random.new(each(1..=100)), numbers = List<F64>()
   for count in 1..=25_000 {
     is_eleventh_of_rest = (count - count / 7) % 11 == 0
-    numbers.push(if count % 7 == 0 { 0.0 } else if is_eleventh_of_rest { 1.0 } else { rng.float() })
+    numbers.push(
+      if count % 7 == 0 { low } else if is_eleventh_of_rest { high } else { rng.float() }
+    )
   }
 
-  var study = Study.new(Setup { inputs: one_of_each, budget: 5000, randomness: :numbers(numbers) })
+  var study = Study.new(Setup { inputs, budget: 5000, randomness: :numbers(numbers) })
   for run in run_all(edit study, run => :value(run.values.sum())) {
     for at, value in run.values {
-      expect value.is_finite() and one_of_each[at].low <= value <= one_of_each[at].high
+      expect value.is_finite() and inputs[at].low <= value <= inputs[at].high
+      if inputs[at].name == "c" { expect value == 0.0 or value == 2.0 }
     }
-
-    expect run.values[2] == 0.0 or run.values[2] == 2.0
   }
 }
 
