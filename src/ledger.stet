@@ -23,6 +23,8 @@ pub data Complete { block: Int, outputs: List<F64> }
 pub type Ledger {
   pub readonly layout: Layout,
   pub readonly outcomes: Map<Int, Outcome> = Map(),
+  // The runs that failed are kept apart, so that listing them needn't look at the others.
+  failed: Set<Int> = Set(),
   // These are the blocks in which a run failed.
   pub readonly dropped: Set<Int> = Set(),
   // This is the lowest id that's pending, or the layout's end.
@@ -32,6 +34,10 @@ pub type Ledger {
   claim every _, outcome in @outcomes {
     if outcome is :value(output) { output.is_finite() and not identical(output, -0.0) }
   }
+  claim every run, outcome in @outcomes {
+    if outcome is :failed(_) { @failed.has(run) }
+  }
+  claim every run in @failed { @outcomes.get(run) is some(:failed(_)) }
   // A block is dropped just when one of its runs has failed.
   claim every run, outcome in @outcomes {
     if outcome is :failed(_) { @dropped.has(@layout.block_of(run)) }
@@ -83,7 +89,11 @@ pub fn Ledger.record(edit self, run: Int, outcome: Outcome) fails RunError {
   kept = outcome.as_kept()
   if @outcomes.get(run) is some(earlier) and earlier != kept { fail :conflicting_outcome(run) }
 
-  if kept is :failed(_) { @dropped.add(@layout.block_of(run)) }
+  if kept is :failed(_) {
+    @failed.add(run)
+    @dropped.add(@layout.block_of(run))
+  }
+
   @outcomes[run] = kept
 
   // This can't call `is_pending`, since the type's claims don't hold until it ends.
@@ -205,12 +215,13 @@ pub fn Ledger.failures(self) -> List<(Int, Text)> {
   claim every at in 1..result.size { result[at - 1].0 < result[at].0 }
 
   var failures = List<(Int, Text)>()
-  for run, outcome in @outcomes {
+  for run in @failed {
     invariant every j in 0..failures.size {
       every i in 0..j { failures[i].0 != failures[j].0 }
     }
 
-    if outcome is :failed(reason) { failures.push((run, reason)) }
+    :failed(reason) = @outcomes[run] else panic("each of these runs has failed")
+    failures.push((run, reason))
   }
 
   failures.sort_by(failure => failure.0)
