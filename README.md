@@ -162,13 +162,28 @@ Fisher's exact test, and Sidak's correction makes the confidence apply to the wh
 runs that failed at random gave a link in 2 to 5% of studies, with 1 to 100 inputs.
 
 **What the rule can miss.** An input that's missed may still be called safe to fix, so look at the
-failures too.
-- A cause that loses fewer than about ten blocks. With 30 inputs and 3,000 runs, an input that fails
-  in the top 1% of its range is linked in 92% of studies, and in the top 0.5% in about a quarter.
+failures too. If any run has failed and there are inputs to fix, this is printed just below them:
+```text
+Check the failed runs first: one of these inputs may be a cause.
+```
+A link can be missed for any of these:
+- A cause that loses fewer than about ten blocks. The more inputs matter, the fewer blocks there
+  are. With 30 inputs and 3,000 runs, this is how often an input that fails in the top 1% of its
+  range was linked, in 1,000 studies. For the top 0.5%, even the first figure is under a quarter.
+
+  | Inputs that matter | 1 | 2 | 3 | 5 | 10 |
+  |-|-|-|-|-|-|
+  | It's linked | 92% | 77% | 58% | 29% | 6% |
+
+- Failures at both ends of a range. If the bottom 1% fails too, that 92% falls to 19%.
+- A narrow cause behind a broader one, such as one input's top 3% behind another's top 40%.
+- A narrow cause at the very value in `hold_at`. Holding the input there makes every run fail.
 - A narrow cause among many scattered failures. If one run in ten also fails at random, that top 1%
   is hardly ever found.
 - Failures that no fifth of a range has more of. They may come in many thin stripes, or only from a
   combination of inputs, such as two that are nearly equal.
+
+A higher confidence misses more, since a link then needs more evidence. At 99.9%, that 92% is 59%.
 
 **How many failures a study can bear.** A screening block has at most six runs. The study works out
 a rate of failure from how many of those it lost, and measures fewer shares, in shorter blocks, if

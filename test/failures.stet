@@ -5,8 +5,8 @@ import sensitivity { EstimateError, Input, Report, Setup, Study }
 const studies = 1000
 
 // The output is the sum of the last `strong` inputs. Any run fails with a chance of `rate`, and so
-// does every run in which x0 is above `limit`.
-type Model { inputs: Size, strong: Size = 1, rate: F64 = 0.0, limit: F64 = 1.0 }
+// does every run in which x0 is above `limit` or below `floor`.
+type Model { inputs: Size, strong: Size = 1, rate: F64 = 0.0, limit: F64 = 1.0, floor: F64 = 0.0 }
 
 fn Model.report(self, budget: Int, seed: Int, confidence: F64 = 0.95) -> Report {
   inputs = List.filled_by(@inputs, at => Input { name: "x{at}", low: 0.0, high: 1.0 })
@@ -14,7 +14,7 @@ fn Model.report(self, budget: Int, seed: Int, confidence: F64 = 0.95) -> Report 
   var rng = random.stream(seed, -1)  // No block uses this stream.
   while not study.is_done() {
     for run in study.pending(limit: 1000) {
-      has_crashed = rng.chance(@rate) or run.values[0] > @limit
+      has_crashed = rng.chance(@rate) or not (@floor <= run.values[0] <= @limit)
       output = run.values.last_items(@strong).sum()
       study.record(run.id, if has_crashed { :failed("crashed") } else { :value(output) })
     }
@@ -51,6 +51,15 @@ fn check_real_link(inputs: Size, limit: F64, least: F64) -> Bool {
   linked >= least
 }
 
+// README.md gives these figures, for links that are usually missed.
+fn check_missed_link(model: Model, figure: F64) -> Bool {
+  linked = model.fraction(3000, 0.95, report => report.linked_to_failures.has("x0"))
+  Console.print(
+    "{model.strong} matter, failing outside {model.floor} to {model.limit}: linked in {linked}"
+  )
+  linked.is_near(figure, 0.005)
+}
+
 fn check_reports(strong: Size, budget: Int, rate: F64) -> Bool {
   reported = Model { inputs: 30, strong, rate }.fraction(budget, 0.95, _ => true)
   Console.print("{strong} of 30 inputs, {budget} runs, rate {rate}: a report in {reported}")
@@ -72,6 +81,8 @@ fn main() -> u8 {
     check_chance_links(100, 0.1, 0.95),
     check_real_link(5, 0.99, least: 0.95),
     check_real_link(30, 0.99, least: 0.9),
+    check_missed_link(Model { inputs: 30, strong: 10, limit: 0.99 }, 0.06),
+    check_missed_link(Model { inputs: 30, limit: 0.99, floor: 0.01 }, 0.19),
     check_reports(3, 3000, 0.3),
     check_reports(30, 5000, 0.05),
     check_reports(30, 5000, 0.4),
