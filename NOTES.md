@@ -1,12 +1,9 @@
 # Notes
 
 ## Open questions
-- **Should a budget that can't give the list to always measure 64 blocks be refused?** It is, like
-  any other that's too small. Going on with fewer would give wide intervals, or no report.
-- **When shares run short, should a weak input on that list push out a strong one that isn't?** It
-  does, even the strongest. Keeping both would need more runs, or risk the report if many fail.
-- **Should a study stop early if failures make a report unlikely for so long a list?** It goes on,
-  and may spend the budget for no report. README.md has figures.
+- **Should a smooth output's intervals allow for a rare jump that's larger than any input's usual
+  change?** They don't: it's taken for a rare extreme, and README.md has figures. Allowing for it,
+  as is done with few values, would leave nothing safe to fix in an ordinary study of 1,000 runs.
 
 ## Rules that must always hold
 1. However many runs fail, I'm never asked for more than my budget, over both stages together.
@@ -17,15 +14,16 @@
    is below my threshold. Screening alone never decides that.
 5. Whatever my random numbers are, my model only gets finite values inside each range, and for
    choices, exactly a value that I listed. A group always moves together.
-6. The shares are right: an interval holds the true share about as often as it says. The exception
-   is a rare extreme that every run misses, which is a limit of the budget.
+6. The shares are right: an interval holds the true share about as often as it says, also when my
+   output has only a few values. The exception is a rare extreme that every run misses, which is a
+   limit of the budget.
 7. An input that's linked to failures, or is in a group with one, is never called safe to hold
    fixed.
 8. An input with an untried choice, or in a group with one, is never called safe to hold fixed.
-9. A setup that was written before inputs had distributions works unchanged, with exactly the same
-   runs and printed report.
+9. A setup that was written before inputs had distributions works unchanged. Every setup that's
+   still accepted keeps exactly its runs, estimates, links and failures.
 10. In every report, each input that I list to always measure has its own share, or its group has.
-11. If that list is empty, the runs and the report are exactly as before there was such a list.
+11. Once a run has failed, I'm never shown inputs to fix in a printed report without the caution.
 
 ## Other rules
 - Lockstep, screening's steps and the parts for a link all go by percentiles. Choices count from the
@@ -34,9 +32,11 @@
 - An end of a range that's left out is infinite, so a log-normal has to give its low end. Every
   range has to hold a finite number.
 - Choices may be given a range, and one that's outside it is refused. 0 and -0 are the same choice.
-- For a normal or a log-normal, a random number within 2^-53 of 0 or 1 counts as that far from it,
-  which is 8.2 standard deviations out if nothing is cut off. A value that's too large for a float
-  is given as the largest one.
+- With a normal or a log-normal, a random number of 0, -0 or 1 is refused even if the study wouldn't
+  use it. Any other fault in the setup is reported first.
+- For those inputs, any other number within 2^-53 of 0 or 1 counts as that far from it, which is 8.2
+  standard deviations out if nothing is cut off. A value that's too large for a float is given as
+  the largest one.
 - In a median of choices, weights that miss half of their sum only by rounding count as reaching it.
   So with 0.3, 0.1 and 0.2, it's the first.
 - A group's members have independent values, are always changed in the same run, and get one share.
@@ -79,6 +79,10 @@
   wider when a few blocks hold most of the variance. They're wider too when any run of a surviving
   block, in either stage, is over twice as far from the mean as any measuring block's base run. For
   own effects and interactions, the same goes for those blocks' last runs.
+- Every interval also reaches as far as a few missed jumps would take it, each as large as is
+  typical of the share that jumps furthest. If the measuring blocks' base runs have at most 12
+  different outputs, a jump may also be 1.4 times what's typical of moving everything, up to the
+  largest such change.
 - Shares are ranked by their total's estimate. Estimates are kept to 0 <= own <= total <= 1, and the
   interactions are the difference.
 - Inputs in lockstep are linked to failures together. An input with only one possible value is never

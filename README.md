@@ -31,7 +31,7 @@ fn main() {
 input           total %           own %             interactions %    verdict
 margin          82.3 (74.3-90.6)  71.8 (63.9-79.9)  10.5 (4.9-16.4)   matters
 sales           32.3 (28.1-36.8)  16.4 (11.0-22.0)  15.9 (10.7-21.3)  matters
-(screened out)   0.1 (0.1-0.6)     0.1 (0.1-0.9)     0.0 (0.0-0.5)    negligible
+(screened out)   0.1 (0.1-0.8)     0.1 (0.1-0.9)     0.0 (0.0-0.8)    negligible
 
 Screened out: rent, power
 Safe to hold fixed: rent, power
@@ -68,7 +68,7 @@ Once listed, it mattered in all 100, and the 27 idle inputs were safe to fix.
 
 **Keep the list short,** since each share makes every measuring block one run longer.
 - Fewer blocks give wider intervals, and so fewer inputs to fix. With the switch and nine idle
-  inputs listed, about 18 of those 27 were safe to fix.
+  inputs listed, none of those 27 was safe to fix.
 - The smallest budget grows by up to 64 runs for each listed input or group after the first. Listing
   all thirty takes 2,203. A smaller budget is refused, with the number that it would take.
 - If the budget or failures leave too few shares, the listed inputs get them first. So even the
@@ -110,6 +110,11 @@ A normal or a log-normal is cut off at its range and rescaled. That range may be
 but not wholly beyond 35 standard deviations. `Study.new` refuses a bad distribution with the
 input's name and what's wrong.
 
+**If any input is normal or log-normal, your own random numbers have to be strictly between 0 and
+1.** Rounded numbers are often at an end, which is so far out in a tail that it can reverse the
+ranking. So `Study.new` refuses a list with any 0 or 1, and names the first such input, even if its
+range is cut off. Other setups accept 0 and 1.
+
 Lockstep, screening and links all go by percentiles. So a screening effect is the change in the
 output, divided by the fraction of the input's probability that it moved across.
 
@@ -121,7 +126,7 @@ output, divided by the fraction of the input's probability that it moved across.
 | `record(id, outcome)` | Takes `:value(y)` or `:failed(reason)`. NaN and infinity count as failures. |
 | `is_done()` | Says whether all the outcomes that are needed are in. |
 | `report()` | Returns the ranked `shares`, `screened_out`, `safe_to_fix`, `hold_at`, `linked_to_failures`, `untried_choices`, the Morris `screening` and the `failures` (src/report.stet). |
-| `failures()` | Returns each failed run so far, with its values, its reason and the block that it removed. |
+| `failures()` | Returns each failed run so far, with its values, its reason and the block that it removed. Its time goes by the failures and not by the runs, so you may ask after each outcome. |
 | `untried_choices()` | Returns the same list as a report does, even if there's no report. Like `report()`, it's refused until the study is done. If nothing varied, look here for a rare choice that never came up. |
 
 To resume after a restart, make a study from the same setup, and record your saved outcomes again
@@ -134,10 +139,14 @@ in order of id. Use the same version of this package, since another may plan dif
   negligible, screening missed something or the budget was too small.
 - `safe_to_fix` has only as many negligible inputs as seem to stay below the threshold *together*.
   Each interval stands alone, so of many inputs near the threshold, one may be listed by chance.
+  The list takes first the shares that cost least for each input, so it isn't always the longest
+  that fits.
 - `hold_at` has each of those inputs with the value to hold it at, which is its median. For choices,
   that's the lowest value at which the weights so far reach half of their sum. It isn't printed.
+  Holding many inputs at their medians can shift the output, or even make it constant.
 - Nothing is negligible on little evidence. At 95% confidence, a threshold of 0.05 takes at least 74
-  blocks, and 0.01 takes 369. A block has a run for each share, and two more.
+  blocks, and 0.01 takes 369. A block has a run for each share, and two more. It takes half as many
+  again if one input has nearly all the variance, and more if the output jumps, as below.
 - The shares say nothing about a part of the ranges where runs fail. So an input that's
   `linked_to_failures` is never safe to fix, whatever its verdict, and nor is the rest of its group.
 - Nor do they say anything about a choice that no run of a surviving measuring block had.
@@ -145,6 +154,7 @@ in order of id. Use the same version of this package, since another may plan dif
   line such as `Has untried choices: flood`. Such an input is never safe to fix, and nor is the rest
   of its group. No share or verdict allows for that choice, so mend any runs that fail with it, or
   raise the budget. One try isn't enough for a sound interval: for one chance in n, allow 5n blocks.
+  A combination of choices that never came up isn't reported.
 - The same values should always give your model the same output. Its own noise would count as
   interactions of every input, so fix its seed, or make that an input.
 
@@ -195,14 +205,16 @@ studies of thirty inputs, with none to always measure, whose runs failed at rand
 | *Three inputs matter, 3,000 runs* | | | | | | |
 | There's a report | 100% | 100% | 100% | 99.8% | 98% | 73% |
 | Those three are its first shares | 100% | 100% | 99.8% | 38% | 0% | 0% |
-| The other 27 are all safe to fix | 97% | 96% | 89% | 0% | 0% | 0% |
+| The other 27 are all safe to fix | 97% | 96% | 88% | 0% | 0% | 0% |
 | *All thirty matter, 5,000 runs* | | | | | | |
 | There's a report | 100% | 99% | 99.5% | 99% | 98% | 88% |
 | Inputs with their own share, on average | 30 | 12 | 6 | 3 | 2 | 1 |
 
 - Fewer runs for each input bear less. With 1,000 runs and one in ten failing, the three are found
-  in 94% of studies, and the other 27 are safe to fix in 25%.
+  in 94% of studies, and the other 27 are safe to fix in 18%.
 - The plan can't allow for failures that only start after screening, or that lose all of its blocks.
+- Failures at regular steps, as from one broken worker, can lose every block. Run those again before
+  recording them.
 - It takes every failure to be scattered. If one input causes them, long blocks do better than it
   expects, so it may measure fewer shares than it could have.
 
@@ -212,7 +224,7 @@ held the truth, in 1,000 studies with every input from 0 to 1 (test/coverage.ste
 
 | Output | 1,000 runs | 5,000 runs | 25,000 runs |
 |-|-|-|-|
-| exp(6a + 5b + 4c + d + 0.5e + 0.1f) | 99% | 97% | 93% |
+| exp(6a + 5b + 4c + d + 0.5e + 0.1f) | 99.6% | 97% | 93% |
 | 1 / (a + 0.01) + exp(4b) + exp(3c) | **88%** | 95% | |
 | exp(b), plus 100 when a < 0.001 | **40%** | 93% | 99.9% |
 
@@ -226,6 +238,27 @@ On the Ishigami function it was 94% with 64 blocks, and 95% with 256.
 - **No sample can show an extreme that it never met.** In the last row, a has nearly all the
   variance, yet it's called negligible in 60% of studies with 1,000 runs, 7% with 5,000, and none
   with 25,000. To meet an event that has one chance in n, allow at least 5n blocks.
+
+**An output that jumps needs more runs,** as a pass or fail, a count or a grade does. An input may
+tip it in only a few blocks, so each interval allows for jumps that the study happened to miss. This
+is how often the worst of b's three intervals held, or of a's in the last two rows, in 1,000 studies
+at 95% (test/few_values.stet).
+
+| Output | Runs | It held in |
+|-|-|-|
+| 1 if a + 0.08b > 0.54, and otherwise 0 | 400 | 99.6% |
+| 1 if a + 0.016b > 0.508, and otherwise 0 | 2,000 | 99% |
+| a × b, where each is 1 one time in five, and otherwise 0 | 1,000 | 98% |
+| The same, one time in ten | 8,000 | 98% |
+
+Of 60 drawn models with two to four values, none had an interval that held in under 92% of 400
+studies (test/drawn_models.stet).
+
+- **Idle inputs take longer to clear.** With the defaults, that's about 150 blocks if half of the
+  runs pass, and 400 if a tenth do. For a count of three coins, it's about 250.
+- **A rare jump that's much larger than the usual changes is a rare extreme,** even if it lands on
+  an ordinary value. One input flipped the sign of a smooth sum of two others in 1.5% of runs. Its
+  worst interval held in **84%** of studies with 600 runs, and in 96% with 5,000.
 
 **A long-tailed input makes intervals too sure.** Here the output is a log-normal whose logarithm
 has a mean of 0 and a deviation of 1.5, plus a normal of the same variance. This is how often the
@@ -267,10 +300,15 @@ inputs that it names.
   name, or with the name of a group that it's in. Which others are screened out is only tested.
 - **The threshold.** A share is called negligible exactly when its total's upper end is below the
   threshold. Inputs are only called safe to fix if their shares are negligible, and those shares'
-  upper ends add up to less than the threshold. That the list has as many as would fit, and that an
+  upper ends add up to less than the threshold. Which shares the list takes first, and that an
   upper end is really above the true share, are only tested.
 - **Links.** An input that a report links to failures is never safe to fix, and nor is any member of
   its group. With no failures, nothing is linked. Finding the links is only tested.
+- **The caution.** A report that has a failed run and any input to fix always has the caution when
+  it's printed. That it's just below the list, and absent otherwise, is only tested.
+- **Your own numbers.** If a study has a normal or a log-normal input, each of your numbers is
+  strictly between 0 and 1. That other setups accept those two, and which input a refusal names, are
+  only tested.
 - **Untried choices.** If no run of a surviving measuring block has one of your choices, the report
   lists it, and neither its input nor any member of its group is safe to fix. `untried_choices()`
   answers exactly when the study is done, and lists each such choice too. If there's a report, the
@@ -280,12 +318,13 @@ inputs that it names.
 
 ## What's only tested
 - All of the statistics, from the blocks on. Shares and intervals are compared with known answers
-  for the Ishigami, G and borehole functions, and for the skewed models above.
+  for the Ishigami, G and borehole functions, and for the skewed and jumping models above.
 - That values follow their distributions, and that a bad one is refused. A normal's are compared
   with exact ones, out to 35 standard deviations.
-- That even inputs get the same runs and printed report as before there were distributions.
-- That an empty `always_measure` gives the same runs and printed report as before there was one, and
-  that an unknown name, or a budget that's too small for the list, is refused.
+- That a setup which is still accepted gets the same runs, estimates, links and failures as in
+  earlier versions. Its intervals, verdicts and list to fix may differ.
+- That an unknown name in `always_measure`, or a budget that's too small for that list, is refused.
+- That asking for the failures after each outcome stays quick (test/watching.stet).
 - That screening moves every input about equally often, and pairs each block's outputs with that
   block's own inputs and steps.
 - Which inputs are linked to failures, and how many failures a study bears. test/failures.stet and
