@@ -167,6 +167,15 @@ pub fn Ledger.complete_blocks(self) -> List<Complete> {
     if @outputs_of(block) is some(outputs) { complete.push(Complete { block, outputs }) }
   }
 
+  // Without this step, the second claim takes a long search.
+  proof if @is_done() {
+    filter_same(
+      range_list(0, @layout.blocks),
+      block => @is_complete(block),
+      block => not @has_failure_in(block),
+    )
+  }
+
   complete
 }
 
