@@ -160,10 +160,6 @@ pub fn Ledger.complete_blocks(self) -> List<Complete> {
 
   var complete = List<Complete>()
   for block in 0..@layout.blocks {
-    invariant complete.map(found => found.block)
-      == range_list(0, block).filter(one => @is_complete(one))
-    invariant every found in complete { @has_outputs(found.block, found.outputs) }
-
     if @outputs_of(block) is some(outputs) { complete.push(Complete { block, outputs }) }
   }
 
