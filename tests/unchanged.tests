@@ -1,7 +1,7 @@
-// Pins studies to the runs, estimates, links and failures that earlier versions gave.
+// Pins studies to the runs and the answers that earlier versions gave.
 import random
 import sensitivity { Group, Input, Randomness, Run, Setup, Study }
-import ./helpers { one_of, run_all, unit_setup }
+import ./helpers { one_of, report_of, run_all, unit_setup }
 
 const inputs: List<Input> = [
   Input { name: "a", low: -1.0, high: 5.0 },
@@ -20,13 +20,17 @@ fn checksum_of(runs: [Run]) -> u64 {
   checksum
 }
 
+fn checksum_of_text(text: Str) -> u64 {
+  var checksum: u64 = 0
+  for byte in text.bytes { checksum = checksum *% 1_000_003 +% u64(byte) }
+  checksum
+}
+
 // Covers all that a finished study says, but for its intervals and what follows from them.
 fn checksum_of_findings(study: Study) -> u64 {
-  findings =
+  checksum_of_text(
     "{study.failures()} {study.untried_choices()} " + (estimates_and_links(study) catch e { "{e}" })
-  var checksum: u64 = 0
-  for byte in findings.bytes { checksum = checksum *% 1_000_003 +% u64(byte) }
-  checksum
+  )
 }
 
 fn estimates_and_links(study: Study) -> Text {
@@ -100,4 +104,41 @@ test "uneven inputs and a pass-or-fail output keep their runs and their findings
 
   expect (checksum_of(runs), checksum_of_findings(study))
     == (2811701597639009699, 8504803811516104339)
+}
+
+// Between them, these outputs need each of an interval's allowances.
+type Shape = smooth | skewed | pass_or_fail | graded | spiked
+
+fn Shape.output(self, x: [F64]) -> F64 {
+  match self {
+    :smooth => x[0] + 2.0 * x[1] * x[2]
+    :skewed => (x[0] * x[1] + 0.1 * x[2]).powi(8)
+    :pass_or_fail => if x[0] + 0.08 * x[1] > 0.54 { 1.0 } else { 0.0 }
+    :graded => (2.0 * x[..3].sum()).floor()
+    :spiked => x[1] + if x[0] < 0.003 { 8.0 } else { 0.0 }
+  }
+}
+
+test "every interval keeps each of its digits, and every report its verdicts and its list to fix" {
+  var answers = ""
+  for seed in 0..420 {
+    setup = Setup {
+      ..unit_setup(3 + seed % 7, [500, 900, 2000][seed % 3], seed),
+      confidence: [0.95, 0.8, 0.95, 0.999][seed % 4],
+      always_measure: if seed % 11 < 3 { ["x2"] } else { [] },
+    }
+
+    report = report_of(setup, run => {
+      if run.id % 97 == seed {
+        :failed("crashed")
+      } else {
+        :value(Shape.all[seed % 5].output(run.values))
+      }
+    })
+
+    answers.add("{report.shares} {report.hold_at} {report}")
+    if report.screened_out is some(rest) { answers.add("{rest}") }
+  }
+
+  expect checksum_of_text(answers) == 16540763904208031943
 }
