@@ -1,12 +1,9 @@
 // Runs whole studies with a list of inputs to always measure.
 import random
 import sensitivity { Group, Outcome, Report, Run, Setup, SetupError, Study }
-import ./helpers { even, one_of, report_of, run_all, setup_of, unit_setup }
+import /test/helpers { even, lettered, numbered, one_of, report_of, run_all, setup_of }
 
-fn six_inputs(always_measure: [Text], seed: Int) -> Setup {
-  inputs = ["a", "b", "c", "d", "e", "f"].map(name => even(name))
-  Setup { ..setup_of(inputs, 3000, seed), always_measure }
-}
+const a_to_f = lettered("abcdef")
 
 fn a_plus_b(run: Run) -> Outcome { :value(run.values[0] + run.values[1]) }
 
@@ -24,7 +21,7 @@ test "a rare switch that's listed is always measured" {
   inputs = [even("a"), even("b"), switch] + others.map(name => even(name))
   var sound = 0
   for seed in 1..=100 {
-    setup = Setup { ..setup_of(inputs, 3000, seed), always_measure: ["switch"] }
+    setup = setup_of(inputs, 3000, seed, always_measure: ["switch"])
     report = report_of(setup, run => :value(run.values[0] + run.values[1] + 1.3 * run.values[2]))
     share = report.shares.first_where(one => one.name == "switch")
     expect share is not none
@@ -36,34 +33,35 @@ test "a rare switch that's listed is always measured" {
 
 test "a listed input that does nothing is negligible, and safe to fix" {
   seed = each(1..=100)
-  report = report_of(six_inputs(["c"], seed), a_plus_b)
+  report = report_of(setup_of(a_to_f, 3000, seed, always_measure: ["c"]), a_plus_b)
   expect measured(report) == ["a", "b", "c"] and report.screened_out?.inputs == ["d", "e", "f"]
   expect report.shares[2].name == "c" and report.shares[2].verdict == :negligible
   expect "{report}".ends_with("The shares rest on 400 of 400 blocks.")
   expect report.screening.any(
     effect => effect.name == "c" and effect.mu_star == 0.0 and effect.mu == 0.0
   )
-  expect report.screening == report_of(six_inputs([], seed), a_plus_b).screening
+  expect report.screening == report_of(setup_of(a_to_f, 3000, seed), a_plus_b).screening
   expect report.safe_to_fix.sorted() == ["c", "d", "e", "f"]
 }
 
 test "the list's order and its repeats don't matter" {
   seed = each(1..=100)
-  expect runs_and_report(six_inputs(["c", "a", "c"], seed))
-    == runs_and_report(six_inputs(["c"], seed))
-  expect runs_and_report(six_inputs(["e", "c"], seed))
-    == runs_and_report(six_inputs(["c", "e"], seed))
+  expect runs_and_report(setup_of(a_to_f, 3000, seed, always_measure: ["c", "a", "c"]))
+    == runs_and_report(setup_of(a_to_f, 3000, seed, always_measure: ["c"]))
+  expect runs_and_report(setup_of(a_to_f, 3000, seed, always_measure: ["e", "c"]))
+    == runs_and_report(setup_of(a_to_f, 3000, seed, always_measure: ["c", "e"]))
 }
 
 test "listing inputs that pass screening changes nothing" {
   seed = each(1..=100)
-  (runs, report) = runs_and_report(six_inputs(["b", "a"], seed))
+  (runs, report) = runs_and_report(setup_of(a_to_f, 3000, seed, always_measure: ["b", "a"]))
   expect report.screened_out?.inputs == ["c", "d", "e", "f"] and report.blocks_used == 480
-  expect (runs, report) == runs_and_report(six_inputs([], seed))
+  expect (runs, report) == runs_and_report(setup_of(a_to_f, 3000, seed))
 }
 
 test "the one input that the list would leave screened out gets its own share" {
-  report = report_of(six_inputs(["c", "d", "e"], each(1..=100)), a_plus_b)
+  report =
+    report_of(setup_of(a_to_f, 3000, each(1..=100), always_measure: ["c", "d", "e"]), a_plus_b)
   expect measured(report) == ["a", "b", "c", "d", "e", "f"]
   expect report.screened_out is none and report.blocks_used == 300
 }
@@ -71,14 +69,15 @@ test "the one input that the list would leave screened out gets its own share" {
 test "a member's name stands for its group" {
   seed = each(1..=100)
   groups: List<Group> = [Group { name: "g", members: ["c", "d"] }]
-  (runs, report) = runs_and_report(Setup { ..six_inputs(["g"], seed), groups })
+  (runs, report) = runs_and_report(setup_of(a_to_f, 3000, seed, groups, always_measure: ["g"]))
   expect measured(report) == ["a", "b", "g"] and report.screened_out?.inputs == ["e", "f"]
-  expect (runs, report) == runs_and_report(Setup { ..six_inputs(["d"], seed), groups })
+  expect (runs, report)
+    == runs_and_report(setup_of(a_to_f, 3000, seed, groups, always_measure: ["d"]))
 }
 
 test "a listed input that's linked to failures isn't safe to fix" {
   reports = List.filled_by(100, at => {
-    report_of(six_inputs(["c"], at + 1), run => {
+    report_of(setup_of(a_to_f, 3000, at + 1, always_measure: ["c"]), run => {
       if run.values[2] > 0.8 { :failed("crashed") } else { a_plus_b(run) }
     })
   })
@@ -92,7 +91,7 @@ test "a listed input that's linked to failures isn't safe to fix" {
 }
 
 test "a name that's neither an input's nor a group's is refused" {
-  setup = six_inputs(["c", "z"], each(1..=100))
+  setup = setup_of(a_to_f, 3000, each(1..=100), always_measure: ["c", "z"])
   expect Study.new(setup) fails :unknown_name("z")
   _ = Study.new(setup) catch e {
     expect "{e}" == "always_measure lists z, which isn't an input or a group"
@@ -101,14 +100,14 @@ test "a name that's neither an input's nor a group's is refused" {
 
 test "a budget that's too small for the list is refused, and a group counts once" {
   groups: List<Group> = [Group { name: "g", members: ["c", "d"] }]
-  setup = Setup { ..six_inputs(["c", "d", "g", "e", "e"], 1), groups }
+  setup = setup_of(a_to_f, 3000, 1, groups, always_measure: ["c", "d", "g", "e", "e"])
   expect Study.new(Setup { ..setup, budget: 349 }) fails :budget_too_small(350)
   report = report_of(Setup { ..setup, budget: 350 }, a_plus_b)
   expect measured(report) == ["e", "g"] and report.blocks_used == 64
 }
 
 test "a listed input is measured after an outage, on the smallest budget" {
-  report = report_of(Setup { ..unit_setup(30, 411), always_measure: ["x29"] }, run => {
+  report = report_of(setup_of(numbered(30), 411, always_measure: ["x29"]), run => {
     if run.method == :morris { :failed("down") } else { a_plus_b(run) }
   })
 
@@ -128,7 +127,7 @@ test "whatever fails in screening, each listed input is moved alone or with its 
   all = List.filled_by(model.size, at => at)
   (grouped, listed) =
     (all.filter(at => model[at].is_grouped), all.filter(at => model[at].is_listed))
-  var setup = Setup { ..unit_setup(model.size, 0, seed), always_measure: listed.map(at => "x{at}") }
+  var setup = setup_of(numbered(model.size), 0, seed, always_measure: listed.map(at => "x{at}"))
   if not grouped.is_empty() {
     setup.groups.push(Group { name: "g", members: grouped.map(at => "x{at}") })
   }

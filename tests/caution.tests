@@ -1,12 +1,12 @@
 // Prints the reports of studies in which runs failed.
 import sensitivity { Report }
-import ./helpers { report_of, unit_setup }
+import /test/helpers { numbered, report_of, setup_of }
 
 const caution = "Check the failed runs first: one of these inputs may be a cause."
 
 // Runs fail when x0 is outside these limits.
 fn report_of_thirty(low: F64, high: F64) -> Report {
-  report_of(unit_setup(30, 3000), run => {
+  report_of(setup_of(numbered(30), 3000), run => {
     if low <= run.values[0] <= high { :value(run.values[29]) } else { :failed("crashed") }
   })
 }
@@ -32,7 +32,7 @@ test "there's no caution if no run failed" {
 }
 
 test "there's no caution if nothing is safe to fix" {
-  report = report_of(unit_setup(2, 1000), run => {
+  report = report_of(setup_of(numbered(2), 1000), run => {
     if run.id == 0 { :failed("crashed") } else { :value(run.values.sum()) }
   })
 
@@ -50,7 +50,7 @@ test "whichever runs fail, and however, a list to fix is followed by the caution
   seed: Int,
 ) {
   var has_failed = false
-  report = report_of(unit_setup(4, 1500, seed), run => {
+  report = report_of(setup_of(numbered(4), 1500, seed), run => {
     if not failing.has(run.id) { return :value(run.values[..strong].sum()) }
     has_failed = true
     if is_nan { :value(F64.nan()) } else { :failed("crashed") }

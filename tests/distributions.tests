@@ -1,7 +1,7 @@
 // Runs whole studies of inputs that aren't spread evenly.
 import random
 import sensitivity { Distribution, Flaw, Group, Input, InputError, Setup, Study }
-import ./helpers { even, one_of, report_of, run_all, setup_of, two_matter }
+import /test/helpers { even, one_of, report_of, run_all, setup_of, two_matter }
 
 const infinity = F64.infinity()
 const nan = F64.nan()

@@ -1,5 +1,5 @@
 // Runs single studies whose output has only a few values. test/few_values.stet counts over many.
-import ./helpers { even, one_of, report_of, setup_of }
+import /test/helpers { even, one_of, report_of, setup_of }
 
 test "an input that never happened to tip a pass-or-fail output isn't safe to fix" {
   report = report_of(setup_of([even("a"), even("b")], 400, 5), run => {

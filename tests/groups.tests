@@ -1,7 +1,7 @@
 // Runs whole studies of generated inputs and groups.
 import random
 import sensitivity { Group, Input, Run, Setup, Study }
-import ./helpers { run_all }
+import /test/helpers { every_share, run_all, setup_of }
 
 // An input's range is from `low` to `low + 4`, and its weight is how much it adds to the output.
 data Drawn { low: i8, weight: Weight, place: Place }
@@ -9,7 +9,7 @@ type Weight = Int where 0 <= it <= 3
 type Place = alone | loose | other_loose | lockstep
 type Model = List<Drawn> where 1 <= it.size <= 7
 
-fn setup_of(model: [Drawn], budget: Int, seed: Int) -> Setup {
+fn grouped_setup(model: [Drawn], budget: Int, seed: Int) -> Setup {
   inputs = List.filled_by(model.size, at => {
     Input { name: "x{at}", low: F64(model[at].low), high: F64(model[at].low) + 4.0 }
   })
@@ -19,12 +19,7 @@ fn setup_of(model: [Drawn], budget: Int, seed: Int) -> Setup {
     Group { name: place.name, members, in_lockstep: place == :lockstep }
   })
 
-  Setup {
-    inputs,
-    groups: groups.filter(group => not group.members.is_empty()),
-    budget,
-    randomness: :seed(seed),
-  }
+  setup_of(inputs, budget, seed, groups.filter(group => not group.members.is_empty()))
 }
 
 fn members_of(model: [Drawn], place: Place) -> List<Int> {
@@ -43,7 +38,7 @@ fn variance(model: [Drawn]) -> F64 {
 }
 
 test "any groups move together, in every run" (model: Model, seed: Int, extra: u8) {
-  var study = Study.new(setup_of(model, 300 + Int(extra), seed))
+  var study = Study.new(grouped_setup(model, 300 + Int(extra), seed))
   runs = run_all(edit study, run => :value(output(model, run)))
   for place in [Place.loose, :other_loose, :lockstep] {
     members = members_of(model, place)
@@ -66,7 +61,7 @@ test "any groups move together, in every run" (model: Model, seed: Int, extra: u
 
 test "each input is in one share, which is its own part of the variance" (model: Model) {
   // With this budget, the tolerances below are at least five standard errors.
-  var study = Study.new(setup_of(model, 20_000, 1))
+  var study = Study.new(grouped_setup(model, 20_000, 1))
   _ = run_all(edit study, run => :value(output(model, run)))
   if variance(model) == 0.0 {
     expect study.report() fails :no_variation
@@ -74,8 +69,7 @@ test "each input is in one share, which is its own part of the variance" (model:
   }
 
   report = study.report()
-  var shares = copy report.shares
-  if report.screened_out is some(rest) { shares.push(rest) }
+  shares = every_share(report)
   expect shares.flat_map(share => share.inputs).sorted()
     == List.filled_by(model.size, at => "x{at}")
   for share in shares {
@@ -94,7 +88,7 @@ test "the budget times the number of inputs is enough of the user's numbers" (
   model: Model,
   extra: u8,
 ) {
-  setup = setup_of(model, 300 + Int(extra), 0)
+  setup = grouped_setup(model, 300 + Int(extra), 0)
   var rng = random.new(1)
   numbers = List.filled_by(setup.budget * model.size, _ => rng.float())
 

@@ -1,16 +1,10 @@
 // Runs whole studies of models that fail in one part of an input's range.
-import sensitivity { Group, Input, Outcome, Report, Run, Setup, Study }
-import ./helpers { one_of, report_of, unit_setup }
-
-// Each letter names an input that goes from 0 to 1.
-fn lettered(letters: Str, budget: Int, seed: Int) -> Setup {
-  inputs = letters.char_list().map(letter => Input { name: "{letter}", low: 0.0, high: 1.0 })
-  Setup { inputs, budget, randomness: :seed(seed) }
-}
+import sensitivity { Group, Input, Outcome, Report, Run, Study }
+import /test/helpers { lettered, numbered, one_of, report_of, run_all, setup_of }
 
 test "an input isn't safe to fix because its effect is where runs fail" {
   for seed in 1..=100 {
-    report = report_of(lettered("ab", 5000, seed), run => {
+    report = report_of(setup_of(lettered("ab"), 5000, seed), run => {
       (a, b) = (run.values[0], run.values[1])
       if a > 0.8 { :failed("crashed") } else { :value((10.0 * a).exp() / 10_000.0 + 1.5 * b) }
     })
@@ -38,7 +32,7 @@ test "wherever an input makes runs fail, neither it nor its group is safe to fix
   members: List<Text> = ["x{cause}", "x{(cause + 1) % inputs}"]
   pair = Group { name: "pair", members, in_lockstep: grouping == :lockstep }
   groups: List<Group> = if grouping == :alone { [] } else { [pair] }
-  report = report_of(Setup { ..unit_setup(inputs, 4000, seed), groups }, run => {
+  report = report_of(setup_of(numbered(inputs), 4000, seed, groups), run => {
     if low < run.values[cause] < low + width { :failed("crashed") } else { :value(run.values[0]) }
   })
 
@@ -55,7 +49,10 @@ fn fails_at_high_e(run: Run) -> Outcome { fails_if(run.values[4] > 0.8, run) }
 test "inputs that were screened out with a linked one are still safe to fix" {
   (low, high) = each((0.8, 1.0), (0.4, 0.6))
   reports = List.filled_by(100, at => {
-    report_of(lettered("abcde", 3000, at + 1), run => fails_if(low < run.values[4] < high, run))
+    report_of(
+      setup_of(lettered("abcde"), 3000, at + 1),
+      run => fails_if(low < run.values[4] < high, run),
+    )
   })
 
   expect reports.all(
@@ -69,7 +66,7 @@ test "inputs that were screened out with a linked one are still safe to fix" {
 test "the rest of a linked input's group isn't linked, but isn't safe to fix" {
   groups: List<Group> = [Group { name: "pair", members: ["d", "e"] }]
   reports = List.filled_by(100, at => {
-    report_of(Setup { ..lettered("abcde", 3000, at + 1), groups }, fails_at_high_e)
+    report_of(setup_of(lettered("abcde"), 3000, at + 1, groups), fails_at_high_e)
   })
 
   expect not reports.any(report => report.safe_to_fix.has("d") or report.safe_to_fix.has("e"))
@@ -78,7 +75,7 @@ test "the rest of a linked input's group isn't linked, but isn't safe to fix" {
 }
 
 test "linked inputs are printed in the setup's order" {
-  report = report_of(lettered("zbcda", 3000, 1), run => {
+  report = report_of(setup_of(lettered("zbcda"), 3000, 1), run => {
     fails_if(run.values[0] < 0.1 or run.values[4] > 0.8, run)
   })
 
@@ -88,7 +85,7 @@ test "linked inputs are printed in the setup's order" {
 
 test "either stage can show a link" {
   method = each(sensitivity.Method.all)
-  report = report_of(lettered("abcde", 3000, 1), run => {
+  report = report_of(setup_of(lettered("abcde"), 3000, 1), run => {
     fails_if(run.method == method and run.values[4] > 0.8, run)
   })
 
@@ -96,14 +93,14 @@ test "either stage can show a link" {
 }
 
 test "inputs in lockstep are linked together, unless a range is a single point" {
-  var setup = lettered("abcde", 3000, 1)
+  var setup = setup_of(lettered("abcde"), 3000, 1)
   setup.inputs[2].high = 0.0
   setup.groups.push(Group { name: "three", members: ["e", "d", "c"], in_lockstep: true })
   expect report_of(setup, fails_at_high_e).linked_to_failures == ["d", "e"]
 }
 
 test "an input with one possible value isn't linked, whatever its distribution" {
-  var setup = lettered("abcdef", 3000, 1)
+  var setup = setup_of(lettered("abcdef"), 3000, 1)
   setup.inputs[2] = one_of("c", [(3.0, 1.0)])
   setup.inputs[3] = Input { name: "d", low: 3.0, high: 3.0, distribution: :normal(0.0, 1.0) }
   setup.inputs[5] = one_of("f", [(1.0, 1.0), (2.0, 1.0)])
@@ -112,7 +109,7 @@ test "an input with one possible value isn't linked, whatever its distribution" 
 }
 
 test "a link goes by percentiles, and not by values" {
-  plain = lettered("abcde", 3000, each(1..=20))
+  plain = setup_of(lettered("abcde"), 3000, each(1..=20))
   var skewed = copy plain
   skewed.inputs[4] = Input { name: "e", low: 1.0, high: 1e10, distribution: :log_uniform }
   expected = report_of(plain, run => fails_if(run.values[4] < 0.2, run))
@@ -121,9 +118,9 @@ test "a link goes by percentiles, and not by values" {
 }
 
 test "links don't depend on which runs of a lost block are evaluated" {
-  setup = lettered("abcde", 3000, each(1..=100))
+  setup = setup_of(lettered("abcde"), 3000, each(1..=100))
   var singly = Study.new(setup), backward = Study.new(setup)
-  while singly.pending(limit: 1) is [run] { singly.record(run.id, fails_at_high_e(run)) }
+  _ = run_all(edit singly, fails_at_high_e, batch: 1)
   while not backward.is_done() {
     for run in reverse backward.pending() { backward.record(run.id, fails_at_high_e(run)) }
   }

@@ -1,6 +1,6 @@
 // Runs whole studies, and reads where their reports say to hold each input.
 import sensitivity { Held, Input }
-import ./helpers { even, one_of, report_of, setup_of }
+import /test/helpers { even, one_of, report_of, setup_of }
 
 test "each input that's safe to fix is held at its median" {
   inputs: List<Input> = [

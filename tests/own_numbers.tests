@@ -1,7 +1,7 @@
 // Makes studies from the user's own random numbers, which may have been rounded to 0 or 1.
 import random
-import sensitivity { Distribution, Input, Setup, Study }
-import ./helpers { even, one_of, report_of }
+import sensitivity { Distribution, Input, Setup }
+import /test/helpers { even, one_of, refusal_of, report_of }
 
 const log_normal = Input { name: "a", low: 0.0, distribution: :log_normal(0.0, 0.5) }
 
@@ -12,11 +12,6 @@ fn rounded_setup(take first: Input, changes: [(Int, F64)], seed: Int = 1) -> Set
   for (at, number) in changes { numbers[at] = number }
   inputs: List<Input> = [first, even("b"), even("c"), even("d")]
   Setup { inputs, budget: 3000, randomness: :numbers(numbers) }
-}
-
-fn refusal_of(take setup: Setup) -> Text? {
-  _ = Study.new(setup) catch e { return "{e}" }
-  none
 }
 
 test "numbers with two places rank a log-normal rightly, if none is 0 or 1" {

@@ -1,5 +1,5 @@
 import sensitivity { Group, Input, Run, Setup, Study }
-import ./helpers { run_all, two_matter, unit_setup }
+import /test/helpers { numbered, run_all, setup_of, two_matter }
 
 // Returns the indexes of the inputs that differ between two runs.
 fn changed(base: Run, run: Run) -> List<Int> {
@@ -8,7 +8,7 @@ fn changed(base: Run, run: Run) -> List<Int> {
 
 test "a group moves as one in both stages, and so do the inputs that were screened out" {
   groups: List<Group> = [Group { name: "pair", members: ["x1", "x3"] }]
-  var study = Study.new(Setup { ..unit_setup(5, 500), groups })
+  var study = Study.new(setup_of(numbered(5), 500, groups: groups))
   runs = run_all(edit study, two_matter)
   expect runs.map(run => run.id) == List.filled_by(500, id => id)
   for block in runs[..100].chunks(5) {
@@ -30,7 +30,7 @@ test "screening moves one input at a time, and all about equally often" (
   inputs: ManyInputs,
   extra: u8,
 ) {
-  runs = Study.new(unit_setup(inputs, 461 + 10 * Int(extra))).pending()
+  runs = Study.new(setup_of(numbered(inputs), 461 + 10 * Int(extra))).pending()
   var turns = List.filled(inputs, 0)
   for block in runs.chunks(min(inputs, 5) + 1) {
     moved = block[1..].map(run => changed(block[0], run))
@@ -50,7 +50,7 @@ test "a study keeps to its budget, whatever fails" (
   failing: List<u8>,
 ) {
   budget = 301 + Int(extra)
-  var study = Study.new(unit_setup(inputs, budget, seed))
+  var study = Study.new(setup_of(numbered(inputs), budget, seed))
   runs = run_all(edit study, run => {
     if failing.has(u8(run.id % 256)) { :failed("crashed") } else { :value(run.values.sum()) }
   })
@@ -71,12 +71,12 @@ test "values fill their ranges, and stay inside them" {
 }
 
 test "a huge budget is handed out in batches" {
-  study = Study.new(unit_setup(30, 1 << 56))
+  study = Study.new(setup_of(numbered(30), 1 << 56))
   expect study.pending(from: 5, limit: 2) == study.pending(limit: 7)[5..]
 }
 
 test "a run that isn't planned yet, or has another outcome, is refused" {
-  var study = Study.new(unit_setup(4, 500))
+  var study = Study.new(setup_of(numbered(4), 500))
   expect study.record(100, :value(1.0)) fails :unknown_run(100)
   _ = run_all(edit study, two_matter)
   expect study.record(each(-1, 500), :value(1.0)) fails :unknown_run(_)
@@ -84,7 +84,7 @@ test "a run that isn't planned yet, or has another outcome, is refused" {
 }
 
 test "a bad setup is refused before any run" {
-  setup = unit_setup(30, 411)
+  setup = setup_of(numbered(30), 411)
   bad = each(0.0, 1.0, F64.nan())
   expect Study.new(Setup { ..setup, threshold: bad }) fails :bad_threshold
   expect Study.new(Setup { ..setup, confidence: bad }) fails :bad_confidence
@@ -96,7 +96,7 @@ test "a bad setup is refused before any run" {
 }
 
 test "as many of the user's own numbers as the study asks for are enough" {
-  setup = unit_setup(4, 500)
+  setup = setup_of(numbered(4), 500)
   numbers = List.filled_by(960, at => (F64(at * at) * 0.618).floor_mod(1.0))
   expect Study.new(Setup { ..setup, randomness: :numbers(numbers[1..]) }) fails :too_few_numbers(
     960

@@ -1,7 +1,7 @@
 // Runs whole studies in which runs fail at random, whatever their values.
 import random
 import sensitivity { EstimateError, Report }
-import ./helpers { report_of, unit_setup }
+import /test/helpers { numbered, report_of, setup_of }
 
 // Returns none if too few blocks survive.
 fn report_despite(
@@ -12,7 +12,7 @@ fn report_despite(
   model: fn([F64]) -> F64,
 ) -> Report? {
   var rng = random.stream(seed, -1)  // No block uses this stream.
-  report = report_of(unit_setup(inputs, budget, seed), run => {
+  report = report_of(setup_of(numbered(inputs), budget, seed), run => {
     if rng.chance(rate) { :failed("crashed") } else { :value(model(run.values)) }
   }) catch EstimateError.too_few_blocks(_) {
     return none
@@ -67,7 +67,7 @@ test "a study with no failures pays little for being ready for them" {
 
 test "failures that repeat with the ids neither hide an input nor link one" {
   // Thirty inputs take six blocks of six runs to move once each.
-  report = report_of(unit_setup(30, 3000), run => {
+  report = report_of(setup_of(numbered(30), 3000), run => {
     if run.id % 36 == 30 { :failed("a bad worker") } else { :value(last_three(run.values)) }
   })
 

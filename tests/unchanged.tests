@@ -1,7 +1,7 @@
 // Pins studies to the runs and the answers that earlier versions gave.
 import random
 import sensitivity { Group, Input, Randomness, Run, Setup, Study }
-import ./helpers { one_of, report_of, run_all, unit_setup }
+import /test/helpers { every_share, numbered, one_of, report_of, run_all, setup_of }
 
 const inputs: List<Input> = [
   Input { name: "a", low: -1.0, high: 5.0 },
@@ -35,9 +35,7 @@ fn checksum_of_findings(study: Study) -> u64 {
 
 fn estimates_and_links(study: Study) -> Text {
   report = study.report()
-  var shares = copy report.shares
-  if report.screened_out is some(rest) { shares.push(rest) }
-  estimates = shares.map(share => {
+  estimates = every_share(report).map(share => {
     (share.inputs, share.total.estimate, share.own.estimate, share.interactions.estimate)
   })
 
@@ -70,7 +68,7 @@ test "even inputs keep their runs with the user's own numbers, including 0 and 1
 test "with no list to always measure, tight budgets and failures screen out what they used to" {
   var checksum: u64 = 0
   for seed in 0..210 {
-    setup = unit_setup([1, 2, 3, 4, 6, 12, 30][seed % 7], [411, 700, 2000][seed % 3], seed)
+    setup = setup_of(numbered([1, 2, 3, 4, 6, 12, 30][seed % 7]), [411, 700, 2000][seed % 3], seed)
     rate = [0.0, 0.02, 0.15, 0.35, 0.7][seed % 5]
     var study = Study.new(setup), rng = random.stream(seed, -1)
     runs = run_all(edit study, run => {
@@ -123,7 +121,7 @@ test "every interval keeps each of its digits, and every report its verdicts and
   var answers = ""
   for seed in 0..420 {
     setup = Setup {
-      ..unit_setup(3 + seed % 7, [500, 900, 2000][seed % 3], seed),
+      ..setup_of(numbered(3 + seed % 7), [500, 900, 2000][seed % 3], seed),
       confidence: [0.95, 0.8, 0.95, 0.999][seed % 4],
       always_measure: if seed % 11 < 3 { ["x2"] } else { [] },
     }

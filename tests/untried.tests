@@ -1,6 +1,6 @@
 // Runs whole studies that may never meet some of an input's choices.
-import sensitivity { Group, Input, Outcome, Report, Run, Setup, Study, Unfinished, Untried }
-import ./helpers { even, one_of, report_of, run_all, setup_of }
+import sensitivity { Group, Report, Study, Unfinished, Untried }
+import /test/helpers { even, one_of, report_of, run_all, setup_of }
 
 fn flood_report(budget: Int, seed: Int) -> Report {
   inputs = [even("a"), one_of("flood", [(0.0, 999.0), (1.0, 1.0)]), even("c"), even("d")]
@@ -30,7 +30,7 @@ test "a choice whose runs all fail is untried, and its group isn't safe to fix" 
   inputs = [even("a"), even("b"), even("c"), even("d"), mode]
   groups: List<Group> = [Group { name: "pair", members: ["d", "mode"] }]
   reports = List.filled_by(100, at => {
-    report_of(Setup { ..setup_of(inputs, 3000, at + 1), groups }, run => {
+    report_of(setup_of(inputs, 3000, at + 1, groups), run => {
       if run.values[4] == 2.0 { :failed("crashed") } else { :value(run.values[0] + run.values[1]) }
     })
   })
