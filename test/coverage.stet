@@ -1,6 +1,8 @@
 // Counts how often 95% intervals hold the true shares, in whole studies of skewed models whose
 // shares have a closed form. README.md gives these figures.
-import sensitivity { Input, Interval, Setup, Share, Study }
+import sensitivity { Share }
+import ./helpers { numbered, report_of, setup_of, share_with }
+import ./scoring { Coverage, Score, Truth }
 
 const studies = 1000
 
@@ -50,53 +52,29 @@ fn Model.explained_by(self, is_included: fn(Int) -> Bool) -> F64 {
   if @is_sum { of_sum } else { mean_square - squared_mean }
 }
 
-// Returns each of a share's intervals, with the true value that it should hold.
-fn Model.with_truths(self, share: Share) -> [(Interval, F64); 3] {
+fn Model.truth_of(self, share: Share) -> Truth {
   variance = @explained_by(_ => true)
   own = @explained_by(at => share.inputs.has("x{at}")) / variance
   total = 1.0 - @explained_by(at => not share.inputs.has("x{at}")) / variance
-  [(share.own, own), (share.interactions, total - own), (share.total, total)]
-}
-
-// Returns the share that each input is in.
-fn Model.shares(self, budget: Int, seed: Int) -> List<Share> {
-  inputs = List.filled_by(@terms.size, at => Input { name: "x{at}", low: 0.0, high: 1.0 })
-  var study = Study.new(Setup { inputs, budget, randomness: :seed(seed) })
-  while not study.is_done() {
-    for run in study.pending() { study.record(run.id, :value(@output(run.values))) }
-  }
-
-  report = study.report()
-  inputs.map(input => {
-    report.shares.first_where(share => share.name == input.name)
-      else report.screened_out
-      else panic("an input is in no share")
-  })
+  Truth { own, total, rounding: 1e-12 }
 }
 
 // Returns false if the worst interval holds the truth in less than `least` of the studies, or if
 // the intervals are wider than `widest` on average, since one from 0 to 1 would never miss. It
 // also does if the first input is called negligible in more than `most_cleared` of the studies.
 fn check(model: Model, budget: Int, least: F64, widest: F64, most_cleared: F64 = 1.0) -> Bool {
-  var held = Map<(Int, Int), Int>(), widths = List<F64>(), negligible = 0
-  for seed in 0..studies {
-    for input, share in model.shares(budget, seed) {
-      if input == 0 and share.verdict == :negligible { negligible += 1 }
-      for part, (interval, truth) in model.with_truths(share) {
-        // The truths have rounding errors of their own.
-        holds = interval.low - 1e-12 <= truth <= interval.high + 1e-12
-        held.get_or_insert((input, part), 0) += if holds { 1 } else { 0 }
-        widths.push(interval.high - interval.low)
-      }
-    }
-  }
+  inputs = numbered(model.terms.size)
+  reports = List.filled_by(studies, seed => {
+    report_of(setup_of(inputs, budget, seed), run => :value(model.output(run.values)))
+  })
 
-  worst = F64(held.values().min() else panic("there were no intervals")) / F64(studies)
-  width = widths.sum() / F64(widths.size)
-  Console.print("{model.name}, {budget} runs: the worst held {worst}, width {width.to_fixed(3)}")
-  cleared = F64(negligible) / F64(studies)
+  by_input = inputs.map(input => reports.map(report => share_with(report, input.name)))
+  Score { held, width } =
+    scoring.overall(by_input.map(shares => Coverage.of(shares, share => model.truth_of(share))))
+  Console.print("{model.name}, {budget} runs: the worst held {held}, width {width.to_fixed(3)}")
+  cleared = F64(by_input[0].count(share => share.verdict == :negligible)) / F64(studies)
   Console.print("  x0 was called negligible in {cleared}")
-  worst >= least and width <= widest and cleared <= most_cleared
+  held >= least and width <= widest and cleared <= most_cleared
 }
 
 fn exponentials(rates: [F64]) -> List<Term> { rates.map(rate => Term.exponential(rate)) }

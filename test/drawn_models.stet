@@ -1,7 +1,9 @@
 // Draws models whose output has only a few values, works out their exact shares, and counts how
 // often every 95% interval holds. README.md gives these figures.
 import random
-import sensitivity { Choice, EstimateError, Input, Setup, Share, Study }
+import sensitivity { EstimateError, Report, Share }
+import ./helpers { one_of, report_of, setup_of, share_with }
+import ./scoring { Coverage, Score, Truth }
 
 const models = 60
 const studies = 400
@@ -60,65 +62,35 @@ fn Model.explained_by(self, known: [Text]) -> F64 {
   sums.map((levels, sum) => sum * sum / chances[levels]).sum() - sums.values().sum().powi(2)
 }
 
-// Returns whether each of a share's intervals holds its truth.
-fn Model.is_held_by(self, share: Share) -> List<Bool> {
+fn Model.truth_of(self, share: Share) -> Truth {
   variance = @explained_by(names)
   own = @explained_by(share.inputs) / variance
   total = 1.0 - @explained_by(names.filter(name => not share.inputs.has(name))) / variance
-  [(share.total, total), (share.own, own), (share.interactions, total - own)].map(
-    ((found, truth)) => {
-      // The truths have rounding errors of their own.
-      found.low - 1e-12 <= truth <= found.high + 1e-12
-    }
-  )
+  Truth { own, total, rounding: 1e-12 }
 }
 
-// Returns the share that each input is in, or nothing if the output hardly varied.
-fn Model.shares(self, budget: Int, seed: Int) -> List<Share> {
+// Returns none if the output hardly varied.
+fn Model.report(self, budget: Int, seed: Int) -> Report? {
   inputs = List.filled_by(3, at => {
-    choices = List.filled_by(3, value => Choice { value: F64(value), weight: @chances[at][value] })
-    Input { name: names[at], distribution: :choices(choices) }
+    one_of(names[at], List.filled_by(3, value => (F64(value), @chances[at][value])))
   })
 
-  var study = Study.new(Setup { inputs, budget, randomness: :seed(seed) })
-  while not study.is_done() {
-    for run in study.pending() {
-      x = run.values
-      cell = (x[0] + 3.0 * x[1] + 9.0 * x[2]).to_int() else panic("each level is whole")
-      study.record(run.id, :value(@outputs[cell]))
-    }
+  report = report_of(setup_of(inputs, budget, seed), run => {
+    x = run.values
+    cell = (x[0] + 3.0 * x[1] + 9.0 * x[2]).to_int() else panic("each level is whole")
+    :value(@outputs[cell])
+  }) catch EstimateError.no_variation | EstimateError.rare_variation {
+    return none
   }
 
-  report = study.report() catch EstimateError.no_variation | EstimateError.rare_variation {
-    return []
-  }
-
-  names.map(name => {
-    report.shares.first_where(share => share.name == name)
-      else report.screened_out
-      else panic("an input is in no share")
-  })
+  report
 }
 
 // Returns how often the worst of the nine intervals held, and their mean width.
-fn Model.try_out(self, budget: Int) -> (F64, F64) {
-  var held = Map<(Int, Int), Int>(), widths = List<F64>(), reports = 0
-  for seed in 0..studies {
-    shares = @shares(budget, seed)
-    if not shares.is_empty() { reports += 1 }
-    for input, share in shares {
-      for part, holds in @is_held_by(share) {
-        held.get_or_insert((input, part), 0) += if holds { 1 } else { 0 }
-      }
-
-      for found in [share.total, share.own, share.interactions] {
-        widths.push(found.high - found.low)
-      }
-    }
-  }
-
-  worst = held.values().min() else panic("there were no reports")
-  (F64(worst) / F64(reports), widths.sum() / F64(widths.size))
+fn Model.try_out(self, budget: Int) -> Score {
+  reports = List.filled_by(studies, seed => seed).filter_map(seed => @report(budget, seed))
+  by_input = names.map(name => reports.map(report => share_with(report, name)))
+  scoring.overall(by_input.map(shares => Coverage.of(shares, share => @truth_of(share))))
 }
 
 fn main() -> u8 {
@@ -126,11 +98,11 @@ fn main() -> u8 {
   for at in 0..models {
     kind = Kind.all[at % Kind.all.size]
     budget = [400, 700, 1200, 2000][at % 4]
-    (worst, width) = Model.draw(kind, edit rng).try_out(budget)
+    Score { held, width } = Model.draw(kind, edit rng).try_out(budget)
     Console.print(
-      "{kind.name}, {budget} runs: the worst held {worst.to_fixed(3)}, width {width.to_fixed(3)}"
+      "{kind.name}, {budget} runs: the worst held {held.to_fixed(3)}, width {width.to_fixed(3)}"
     )
-    if worst < least_held { too_sure += 1 }
+    if held < least_held { too_sure += 1 }
     mean_width += width / F64(models)
   }
 

@@ -1,6 +1,7 @@
 // Counts reports and links in many studies whose runs fail.
 import random
-import sensitivity { EstimateError, Input, Report, Setup, Study }
+import sensitivity { EstimateError, Outcome, Report, Run, Setup }
+import ./helpers { numbered, report_of, setup_of }
 
 const studies = 1000
 
@@ -9,18 +10,14 @@ const studies = 1000
 type Model { inputs: Size, strong: Size = 1, rate: F64 = 0.0, limit: F64 = 1.0, floor: F64 = 0.0 }
 
 fn Model.report(self, budget: Int, seed: Int, confidence: F64 = 0.95) -> Report {
-  inputs = List.filled_by(@inputs, at => Input { name: "x{at}", low: 0.0, high: 1.0 })
-  var study = Study.new(Setup { inputs, budget, randomness: :seed(seed), confidence })
   var rng = random.stream(seed, -1)  // No block uses this stream.
-  while not study.is_done() {
-    for run in study.pending(limit: 1000) {
-      has_crashed = rng.chance(@rate) or not (@floor <= run.values[0] <= @limit)
-      output = run.values.last_items(@strong).sum()
-      study.record(run.id, if has_crashed { :failed("crashed") } else { :value(output) })
-    }
-  }
+  setup = Setup { ..setup_of(numbered(@inputs), budget, seed), confidence }
+  report_of(setup, run => @outcome(run, edit rng), batch: 1000)
+}
 
-  study.report()
+fn Model.outcome(self, run: Run, edit rng: random.Rng) -> Outcome {
+  has_crashed = rng.chance(@rate) or not (@floor <= run.values[0] <= @limit)
+  if has_crashed { :failed("crashed") } else { :value(run.values.last_items(@strong).sum()) }
 }
 
 fn Model.fraction(self, budget: Int, confidence: F64, is_counted: fn(Report) -> Bool) -> F64 {

@@ -80,3 +80,14 @@ pub fn every_share(report: Report) -> List<Share> {
   if report.screened_out is some(rest) { shares.push(rest) }
   shares
 }
+
+// Returns the share of an input that mustn't have been screened out.
+pub fn own_share(report: Report, input: Str) -> Share {
+  report.shares.first_where(share => share.name == input) else panic("{input} has no share")
+}
+
+// Returns the share that an input is in, whether or not it was screened out.
+pub fn share_with(report: Report, input: Text) -> Share {
+  every_share(report).first_where(share => share.inputs.has(input))
+    else panic("{input} is in no share")
+}

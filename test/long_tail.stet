@@ -1,7 +1,9 @@
 // Counts how often the totals' 95% intervals hold the truth when an input has a long tail. The
 // output is a log-normal plus a normal of the same variance, so each has half. README.md gives
 // these figures.
-import sensitivity { Input, Setup, Share, Study }
+import sensitivity { Input, Report }
+import ./helpers { own_share, report_of, setup_of }
+import ./scoring { Coverage, Truth }
 
 const studies = 1000
 const ln_deviation = 1.5
@@ -14,35 +16,30 @@ fn moment(power: F64, high: F64) -> F64 {
 
 fn chance_below(score: F64) -> F64 { (-score / (2.0).sqrt()).erfc() / 2.0 }
 
-fn shares(high: F64, budget: Int, seed: Int) -> List<Share> {
+fn reports_up_to(high: F64, budget: Int) -> List<Report> {
   variance = moment(2.0, high) - moment(1.0, high).powi(2)
   inputs: List<Input> = [
     Input { name: "long", low: 0.0, high, distribution: :log_normal(0.0, ln_deviation) },
     Input { name: "bell", distribution: :normal(0.0, variance.sqrt()) },
   ]
-  var study = Study.new(Setup { inputs, budget, randomness: :seed(seed) })
-  while not study.is_done() {
-    for run in study.pending() { study.record(run.id, :value(run.values.sum())) }
-  }
-
-  study.report().shares
+  List.filled_by(studies, seed => {
+    report_of(setup_of(inputs, budget, seed), run => :value(run.values.sum()))
+  })
 }
 
 // Returns false if either total holds the truth in less than `least` of the studies, or if they're
 // wider than `widest` on average.
 fn check(high: F64, budget: Int, least: F64, widest: F64) -> Bool {
-  var held: Map<Text, Int> = Map.of_pairs([("long", 0), ("bell", 0)])
-  var widths = List<F64>()
-  for seed in 0..studies {
-    for share in shares(high, budget, seed) {
-      if share.total.low <= 0.5 <= share.total.high { held.increment(share.name) }
-      widths.push(share.total.high - share.total.low)
-    }
-  }
+  reports = reports_up_to(high, budget)
+  totals = ["long", "bell"].map(input => {
+    shares = reports.map(report => own_share(report, input))
+    Coverage.of(shares, _ => Truth { own: 0.5, total: 0.5 }).total
+  })
 
-  width = widths.sum() / F64(widths.size)
+  held = totals.map(total => total.held)
+  width = totals.sum(total => total.width) / F64(totals.size)
   Console.print("up to {high}, {budget} runs: held in {held}, width {width.to_fixed(3)}")
-  held.all((_, count) => F64(count) / F64(studies) >= least) and width <= widest
+  held.all(fraction => fraction >= least) and width <= widest
 }
 
 fn main() -> u8 {

@@ -1,6 +1,7 @@
 // Runs whole studies of thirty inputs at full size. Most are of Sobol's G function, whose shares
 // are known.
-import sensitivity { Choice, Input, Report, Setup, Study }
+import sensitivity { Choice, Input, Report, Setup }
+import ./helpers { numbered, own_share, report_of, setup_of }
 
 // The larger an input's damping, the less it matters.
 const damping: List<F64> = [0.0, 1.0, 3.0, 4.5, 9.0] + List.filled(25, 99.0)
@@ -23,19 +24,13 @@ fn exact(input: Int) -> (F64, F64) {
   (own, own * mean_square / (1.0 + variances[input]))
 }
 
-fn report_of(budget: Int, seed: Int, threshold: F64, always_measure: [Text] = []) -> Report {
-  inputs = List.filled_by(damping.size, at => Input { name: "x{at}", low: 0.0, high: 1.0 })
-  var study =
-    Study.new(Setup { inputs, budget, randomness: :seed(seed), threshold, always_measure })
-  while not study.is_done() {
-    for run in study.pending(limit: 1000) { study.record(run.id, :value(g_function(run.values))) }
-  }
-
-  study.report()
+fn g_report(budget: Int, seed: Int, threshold: F64, always_measure: [Text] = []) -> Report {
+  setup = setup_of(numbered(damping.size), budget, seed, always_measure: always_measure)
+  report_of(Setup { ..setup, threshold }, run => :value(g_function(run.values)), batch: 1000)
 }
 
 fn check_a_million_runs() {
-  report = report_of(1_000_000, 1, 0.05)
+  report = g_report(1_000_000, 1, 0.05)
   for at in 0..4 {
     share = report.shares[at]
     (own, total) = exact(at)
@@ -48,10 +43,10 @@ fn check_a_million_runs() {
 
 fn check_a_million_runs_with_a_list() {
   weak: List<Text> = List.filled_by(20, at => "x{at + 10}")
-  report = report_of(1_000_000, 1, 0.05, weak)
+  report = g_report(1_000_000, 1, 0.05, weak)
   total = exact(10).1
   for name in weak {
-    share = report.shares.first_where(one => one.name == name) else panic("{name} has no share")
+    share = own_share(report, name)
     if not (share.total.estimate / total).is_near(1.0, 0.2) {
       panic("a share is far from its exact value")
     }
@@ -62,7 +57,7 @@ fn check_a_million_runs_with_a_list() {
 fn check_false_verdicts() {
   var cleared = 0
   for seed in 0..400 {
-    report = report_of(3000, seed, exact(2).1)
+    report = g_report(3000, seed, exact(2).1)
     negligible = report.shares.any(share => share.name == "x2" and share.verdict == :negligible)
     if negligible or report.safe_to_fix.has("x2") { cleared += 1 }
   }
@@ -86,12 +81,8 @@ fn check_a_million_uneven_runs() {
   var inputs = List.filled_by(29, at => Input { ..kinds[at % kinds.size], name: "x{at}" })
   many = List.filled_by(100_000, at => Choice { value: F64(at), weight: 1.0 })
   inputs.push(Input { name: "many", distribution: :choices(many) })
-  var study = Study.new(Setup { inputs, budget: 1_000_000, randomness: :seed(1), threshold: 0.01 })
-  while not study.is_done() {
-    for run in study.pending(limit: 1000) { study.record(run.id, :value(run.values[..5].sum())) }
-  }
-
-  report = study.report()
+  setup = Setup { ..setup_of(inputs, 1_000_000), threshold: 0.01 }
+  report = report_of(setup, run => :value(run.values[..5].sum()), batch: 1000)
   for at, truth in [0.0992, 0.1487, 0.0992, 0.6168, 0.0362] {
     if not report.shares.any(
       share => share.name == "x{at}" and share.total.estimate.is_near(truth, 0.005)

@@ -1,5 +1,6 @@
 // Times large studies whose caller asks about them after each outcome.
-import sensitivity { EstimateError, Input, Setup, Study, Unfinished }
+import sensitivity { EstimateError, Outcome, Run, Study, Unfinished }
+import ./helpers { numbered, run_while, setup_of }
 
 // Each takes about a second, or minutes if asking looks at every run.
 const limit = 10s
@@ -12,28 +13,23 @@ fn check(
   is_right: fn(Study, [Int]) -> Bool fails EstimateError,
 ) -> Bool {
   start = Clock.monotonic()
-  inputs = List.filled_by(30, at => Input { name: "x{at}", low: 0.0, high: 1.0 })
-  var study = Study.new(Setup { inputs, budget: 500_000, randomness: :seed(1) })
-  var failed = List<Int>()
-  while not study.is_done() and Clock.monotonic() - start < limit {
-    for run in study.pending(limit: 1000) {
-      has_crashed = failing.has(run.id)
-      if has_crashed { failed.push(run.id) }
-      study.record(
-        run.id,
-        if has_crashed { :failed("crashed") } else { :value(run.values[..3].sum()) },
-      )
-      if not is_right(study, failed) {
-        Console.print("{title}: a wrong answer after run {run.id}")
-        return false
-      }
-    }
-  }
+  var study = Study.new(setup_of(numbered(30), 500_000))
+  var failed = List<Int>(), was_right = true
+  run_while(edit study, run => outcome_of(run, failing), 1000, (so_far, run) => {
+    if failing.has(run.id) { failed.push(run.id) }
+    was_right = is_right(so_far, failed)
+    if not was_right { Console.print("{title}: a wrong answer after run {run.id}") }
+    was_right and Clock.monotonic() - start < limit
+  })
 
   Console.print(
     "{title}: {if study.is_done() { "done" } else { "unfinished" }} after {Clock.monotonic() - start}"
   )
-  study.is_done() and failed == failing
+  was_right and study.is_done() and failed == failing
+}
+
+fn outcome_of(run: Run, failing: [Int]) -> Outcome {
+  if failing.has(run.id) { :failed("crashed") } else { :value(run.values[..3].sum()) }
 }
 
 fn lists_failures(study: Study, failed: [Int]) -> Bool {
