@@ -74,6 +74,11 @@ pub fn report_of(setup: Setup, model: fn(Run) -> Outcome, batch: Size = whole_st
 // x0 has a fifth of the variance, x1 has the rest, and any other inputs have none.
 pub fn two_matter(run: Run) -> Outcome { :value(run.values[0] + 2.0 * run.values[1]) }
 
+// The output is the sum of the first two inputs.
+pub fn sum_of_two_unless(has_crashed: Bool, run: Run) -> Outcome {
+  if has_crashed { :failed("crashed") } else { :value(run.values[0] + run.values[1]) }
+}
+
 // Returns the ranked shares, and then that of any inputs which were screened out.
 pub fn every_share(report: Report) -> List<Share> {
   var shares = copy report.shares

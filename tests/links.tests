@@ -1,6 +1,6 @@
 // Runs whole studies of models that fail in one part of an input's range.
 import sensitivity { Group, Input, Outcome, Report, Run, Study }
-import /test/helpers { lettered, numbered, one_of, report_of, run_all, setup_of }
+import /test/helpers { lettered, numbered, one_of, report_of, run_all, setup_of, sum_of_two_unless }
 
 test "an input isn't safe to fix because its effect is where runs fail" {
   for seed in 1..=100 {
@@ -40,18 +40,14 @@ test "wherever an input makes runs fail, neither it nor its group is safe to fix
   expect grouping == :alone or not report.safe_to_fix.has(members[1])
 }
 
-fn fails_if(has_crashed: Bool, run: Run) -> Outcome {
-  if has_crashed { :failed("crashed") } else { :value(run.values[0] + run.values[1]) }
-}
-
-fn fails_at_high_e(run: Run) -> Outcome { fails_if(run.values[4] > 0.8, run) }
+fn fails_at_high_e(run: Run) -> Outcome { sum_of_two_unless(run.values[4] > 0.8, run) }
 
 test "inputs that were screened out with a linked one are still safe to fix" {
   (low, high) = each((0.8, 1.0), (0.4, 0.6))
   reports = List.filled_by(100, at => {
     report_of(
       setup_of(lettered("abcde"), 3000, at + 1),
-      run => fails_if(low < run.values[4] < high, run),
+      run => sum_of_two_unless(low < run.values[4] < high, run),
     )
   })
 
@@ -76,7 +72,7 @@ test "the rest of a linked input's group isn't linked, but isn't safe to fix" {
 
 test "linked inputs are printed in the setup's order" {
   report = report_of(setup_of(lettered("zbcda"), 3000, 1), run => {
-    fails_if(run.values[0] < 0.1 or run.values[4] > 0.8, run)
+    sum_of_two_unless(run.values[0] < 0.1 or run.values[4] > 0.8, run)
   })
 
   expect report.linked_to_failures == ["z", "a"]
@@ -86,7 +82,7 @@ test "linked inputs are printed in the setup's order" {
 test "either stage can show a link" {
   method = each(sensitivity.Method.all)
   report = report_of(setup_of(lettered("abcde"), 3000, 1), run => {
-    fails_if(run.method == method and run.values[4] > 0.8, run)
+    sum_of_two_unless(run.method == method and run.values[4] > 0.8, run)
   })
 
   expect report.linked_to_failures == ["e"]
@@ -112,8 +108,8 @@ test "a link goes by percentiles, and not by values" {
   plain = setup_of(lettered("abcde"), 3000, each(1..=20))
   var skewed = copy plain
   skewed.inputs[4] = Input { name: "e", low: 1.0, high: 1e10, distribution: :log_uniform }
-  expected = report_of(plain, run => fails_if(run.values[4] < 0.2, run))
-  report = report_of(skewed, run => fails_if(run.values[4] < 100.0, run))
+  expected = report_of(plain, run => sum_of_two_unless(run.values[4] < 0.2, run))
+  report = report_of(skewed, run => sum_of_two_unless(run.values[4] < 100.0, run))
   expect report.linked_to_failures.has("e") and "{report}" == "{expected}"
 }
 
