@@ -10,6 +10,7 @@ part proofs/study
 import ./src/budget
 import ./src/choices
 import ./src/distribution
+import ./src/intervals { Indices }
 import ./src/ledger { Complete, Ledger }
 import ./src/links
 import ./src/morris { Selection }
@@ -36,7 +37,7 @@ pub type Held = space.Held
 pub type Untried = tried.Untried
 pub type Share = shares.Share
 pub type Verdict = shares.Verdict
-pub type Interval = sobol.Interval
+pub type Interval = intervals.Interval
 pub type Effect = morris.Effect
 
 pub type InputError = space.InputError
@@ -442,7 +443,7 @@ fn barred_by(linked: [Text], untried: [Untried], groups: [Group]) -> Set<Text> {
   space.with_their_groups(linked + untried.map(missed => missed.input), groups)
 }
 
-fn Study.kept_shares(self, selection: Selection, indices: [sobol.Indices]) -> List<Share> {
+fn Study.kept_shares(self, selection: Selection, indices: [Indices]) -> List<Share> {
   proved require selection.keeps_listed(@space.factors)
 
   claim @has_listed_in(result)
@@ -456,7 +457,7 @@ fn Study.kept_shares(self, selection: Selection, indices: [sobol.Indices]) -> Li
   })
 }
 
-fn Study.screened_share(self, selection: Selection, indices: [sobol.Indices]) -> Share? {
+fn Study.screened_share(self, selection: Selection, indices: [Indices]) -> Share? {
   if selection.screened_out.is_empty() { return none }
   inputs = selection.screened_out.flat_map(at => @space.factors[at].inputs)
   shares.judge("(screened out)", inputs, indices[selection.kept.size], @setup.threshold)

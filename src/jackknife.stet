@@ -2,10 +2,10 @@
 // numbers and linear time, and it shows when a single block decides the answer.
 
 // A statistic of all the blocks, and its value without each one.
-pub type Estimate { pub readonly value: F64, without_each: List<F64> }
+pub type Statistic { pub readonly value: F64, without_each: List<F64> }
 
 // Each block has a row of terms, and the statistic is a function of each column's mean.
-pub fn estimate<n>(rows: [[F64; n]], statistic: fn([F64; n]) -> F64) -> Estimate {
+pub fn Statistic.of<n>(rows: [[F64; n]], formula: fn([F64; n]) -> F64) -> Statistic {
   require rows.size >= 2
 
   // Subtracting a huge row from the total would leave only rounding error, so the rows on each
@@ -15,24 +15,24 @@ pub fn estimate<n>(rows: [[F64; n]], statistic: fn([F64; n]) -> F64) -> Estimate
 
   var before = [0.0; n], without_each = List<F64>()
   for at, row in rows {
-    without_each.push(statistic(means(plus(before, sums_from[at + 1]), rows.size - 1)))
+    without_each.push(formula(means(plus(before, sums_from[at + 1]), rows.size - 1)))
     before = plus(before, row)
   }
 
-  Estimate { value: statistic(means(sums_from[0], rows.size)), without_each }
+  Statistic { value: formula(means(sums_from[0], rows.size)), without_each }
 }
 
 // Returns the difference between two statistics of the same blocks.
-pub fn Estimate.minus(self, other: Estimate) -> Estimate {
+pub fn Statistic.minus(self, other: Statistic) -> Statistic {
   require @without_each.size == other.without_each.size
 
   without_each =
     List.filled_by(@without_each.size, at => @without_each[at] - other.without_each[at])
-  Estimate { value: @value - other.value, without_each }
+  Statistic { value: @value - other.value, without_each }
 }
 
 // This is infinite if the statistic has no value without some block.
-pub fn Estimate.standard_error(self) -> F64 {
+pub fn Statistic.standard_error(self) -> F64 {
   if not @without_each.all(value => value.is_finite()) { return F64.infinity() }
 
   count = F64(@without_each.size)
@@ -44,7 +44,7 @@ pub fn Estimate.standard_error(self) -> F64 {
 // miss its long tail and so understate their error, and the interval reaches further on that side.
 // Both that and the allowance for few blocks are terms of the Cornish-Fisher expansion of Student's
 // t.
-pub fn Estimate.interval(self, critical: F64) -> (F64, F64) {
+pub fn Statistic.interval(self, critical: F64) -> (F64, F64) {
   error = @standard_error()
   reach = critical + (critical.powi(3) + critical) / (4.0 * F64(@without_each.size - 1))
   tilt = if 0.0 < error < F64.infinity() {
@@ -56,7 +56,7 @@ pub fn Estimate.interval(self, critical: F64) -> (F64, F64) {
   (@value - error * (reach - min(tilt, 0.0)), @value + error * (reach + max(tilt, 0.0)))
 }
 
-fn Estimate.skewness(self, error: F64) -> F64 {
+fn Statistic.skewness(self, error: F64) -> F64 {
   mean = @without_each.sum() / F64(@without_each.size)
   @without_each.sum(value => ((mean - value) / error).powi(3))
 }

@@ -1,9 +1,9 @@
 // What a finished study found.
 
 import unicode
+import ./intervals { Interval }
 import ./morris { Effect }
 import ./shares { Share }
-import ./sobol { Interval }
 import ./space { Held }
 import ./stage { Run }
 import ./tried { Untried }

@@ -1,6 +1,6 @@
 // Judges each measured share against the threshold, and chooses the inputs to hold fixed.
 
-import ./sobol { Indices, Interval }
+import ./intervals { Indices, Interval }
 
 // Says whether a total effect's interval is wholly below the threshold, wholly at or above it, or
 // neither. A larger budget narrows the interval.

@@ -1,5 +1,6 @@
 import math { pi }
 import random
+import ./intervals { Interval }
 
 // Returns the blocks of a model whose three inputs each go from 0 to 1.
 fn sample(seed: Int, count: Size, model: fn(F64, F64, F64) -> F64) -> List<List<F64>> {
@@ -22,7 +23,7 @@ fn ishigami(x: F64, y: F64, z: F64) -> F64 {
 const ishigami_own = [0.3139, 0.4424, 0.0]
 const ishigami_total = [0.5576, 0.4424, 0.2437]
 
-fn Interval.holds(self, truth: F64) -> Bool { @low <= truth <= @high }
+fn holds(found: Interval, truth: F64) -> Bool { found.low <= truth <= found.high }
 
 test "it finds the shares of the Ishigami function, with narrow intervals" {
   for at, found in divide(sample(1, 10_000, ishigami), [], 0.95) {
@@ -41,9 +42,9 @@ test "intervals hold the true shares about as often as they say" {
   least = 400.0 * confidence - 3.0 * (400.0 * confidence * (1.0 - confidence)).sqrt()
   for at in 0..3 {
     (own, total) = (ishigami_own[at], ishigami_total[at])
-    expect F64(studies.count(found => found[at].own.holds(own))) >= least
-    expect F64(studies.count(found => found[at].total.holds(total))) >= least
-    expect F64(studies.count(found => found[at].interactions.holds(total - own))) >= least
+    expect F64(studies.count(found => holds(found[at].own, own))) >= least
+    expect F64(studies.count(found => holds(found[at].total, total))) >= least
+    expect F64(studies.count(found => holds(found[at].interactions, total - own))) >= least
   }
 }
 

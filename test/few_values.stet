@@ -5,9 +5,10 @@ import ./helpers { numbered, one_of, own_share, report_of, setup_of }
 import ./scoring { Coverage, Truth }
 
 // Returns the reports for the seeds 1 to 1,000.
-fn reports_of(setup: Setup, model: fn([F64]) -> F64) -> List<Report> {
+fn reports_of(take setup: Setup, model: fn([F64]) -> F64) -> List<Report> {
   List.filled_by(1000, at => {
-    report_of(Setup { ..setup, randomness: :seed(at + 1) }, run => :value(model(run.values)))
+    setup.randomness = :seed(at + 1)
+    report_of(setup, run => :value(model(run.values)))
   })
 }
 
