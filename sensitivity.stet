@@ -14,12 +14,12 @@ import ./src/intervals { Indices }
 import ./src/ledger { Complete, Ledger }
 import ./src/links
 import ./src/morris { Selection }
+import ./src/plans { MeasuringPlan, ScreeningPlan }
 import ./src/report
 import ./src/sampling
 import ./src/shares
 import ./src/sobol
 import ./src/space { Space }
-import ./src/stage { Plan, Stage }
 import ./src/tried
 
 pub type Input = space.Input
@@ -27,8 +27,8 @@ pub type Distribution = distribution.Distribution
 pub type Choice = choices.Choice
 pub type Group = space.Group
 pub type Randomness = sampling.Randomness
-pub type Run = stage.Run
-pub type Method = stage.Method
+pub type Run = plans.Run
+pub type Method = plans.Method
 pub type Outcome = ledger.Outcome
 
 pub type Report = report.Report
@@ -87,7 +87,7 @@ Unfinished is Shown {
 pub type Study {
   setup: Setup,
   space: Space,
-  screening: Stage,
+  screening: Screening,
   // This is planned as soon as screening is done.
   measuring: Measuring? = none,
 }
@@ -97,23 +97,31 @@ pub type Study {
   // The ids start at 0, the second stage's follow the first's, and they all fit in the budget.
   claim @screening.plan.layout.first_run == 0 and @screening.plan.layout.fits_in(@setup.budget)
   claim if @measuring is some(second) {
-    second.stage.plan.layout.first_run == @screening.plan.layout.end()
-      and second.stage.plan.layout.fits_in(@setup.budget)
+    second.plan.layout.first_run == @screening.plan.layout.end()
+      and second.plan.layout.fits_in(@setup.budget)
   }
   claim @screening.ledger.layout == @screening.plan.layout
-  claim if @measuring is some(second) { second.stage.ledger.layout == second.stage.plan.layout }
+  claim if @measuring is some(second) { second.ledger.layout == second.plan.layout }
   claim if @measuring is some(second) { second.selection.keeps_listed(@space.factors) }
   // The second stage's plan depends on no outcomes but those of the first's complete blocks.
   claim if @measuring is some(second) { @screening.ledger.are_complete_blocks(second.screened) }
   claim if @measuring is some(second) {
     second.screened.size <= 1 << 48
       and identical(
-        (second.selection, second.stage.plan),
+        (second.selection, second.plan),
         plan_measuring(@setup, @space, @screening.plan, second.screened),
       )
   }
 
-type Measuring { selection: Selection, stage: Stage, screened: ProofOnly<List<Complete>> }
+// Each stage has a plan of its runs, and a ledger of what has come back for them.
+type Screening { plan: ScreeningPlan, ledger: Ledger }
+
+type Measuring {
+  plan: MeasuringPlan,
+  ledger: Ledger,
+  selection: Selection,
+  screened: ProofOnly<List<Complete>>,
+}
 
 pub fn Study.new(take setup: Setup) -> Study fails SetupError | InputError | RandomnessError {
   claim if succeeds { identical(result.setup, old setup) }
@@ -144,7 +152,8 @@ pub fn Study.new(take setup: Setup) -> Study fails SetupError | InputError | Ran
     setup.randomness.check_no_ends(tailed.name)
   }
 
-  screening = Stage.new(stage.screening(inputs, budget.screening(runs, factors, listed)))
+  layout = budget.screening(runs, factors, listed)
+  screening = Screening { plan: ScreeningPlan.new(inputs, layout), ledger: Ledger.new(layout) }
   Study { setup, space: inputs, screening }
 }
 
@@ -176,7 +185,7 @@ pub fn Study.pending(self, from: Int = 0, limit: Size = 1 << 56) -> List<Run> {
   // There's something to evaluate until the study is done.
   claim if from <= 0 and limit > 0 { result.is_empty() == @is_done() }
 
-  @current_stage().ledger.pending(from, limit).map(id => @run(id))
+  @current_ledger().pending(from, limit).map(id => @run(id))
 }
 
 // Records how a run ended. Outcomes may come in any order, and the same one may come twice.
@@ -205,8 +214,8 @@ pub fn Study.record(edit self, id: Int, outcome: Outcome) fails RunError {
     if (old self).run(earlier) returns run { identical(@run(earlier), run) }
   }
 
-  if edit @measuring is some(measuring) and measuring.stage.ledger.layout.has(id) {
-    return measuring.stage.ledger.record(id, outcome)
+  if edit @measuring is some(measuring) and measuring.ledger.layout.has(id) {
+    return measuring.ledger.record(id, outcome)
   }
 
   spec was = @screening.ledger
@@ -218,22 +227,27 @@ pub fn Study.record(edit self, id: Int, outcome: Outcome) fails RunError {
   if @measuring is none and @screening.ledger.is_done() {
     blocks = @screening.ledger.complete_blocks()
     (selection, plan) = plan_measuring(@setup, @space, @screening.plan, blocks)
-    @measuring = Measuring { selection, stage: Stage.new(plan), screened: proof_only(blocks) }
+    @measuring = Measuring {
+      ledger: Ledger.new(plan.layout),
+      plan,
+      selection,
+      screened: proof_only(blocks),
+    }
   }
 }
 
 // Returns true once no more outcomes are needed.
-pub fn Study.is_done(self) -> Bool { @current_stage().ledger.is_done() }
+pub fn Study.is_done(self) -> Bool { @current_ledger().is_done() }
 
 // Returns the runs that have failed so far, in order of id. It works even if there's no report.
 pub fn Study.failures(self) -> List<Failure> {
   claim @are_its_failures(result)
   claim if result.is_empty() {
-    not @screening.ledger.has_failure() and not @current_stage().ledger.has_failure()
+    not @screening.ledger.has_failure() and not @current_ledger().has_failure()
   }
 
-  var failures = @failures_in(@screening)
-  if @measuring is some(measuring) { failures.append(@failures_in(measuring.stage)) }
+  var failures = @failures_in(@screening.ledger)
+  if @measuring is some(measuring) { failures.append(@failures_in(measuring.ledger)) }
   failures
 }
 
@@ -251,9 +265,10 @@ pub fn Study.untried_choices(self) -> List<Untried> fails Unfinished {
     }
   }
 
+  measuring = @measuring else fail Unfinished {}
   if not @is_done() { fail Unfinished {} }
-  second = @current_stage()
-  second.plan.tried(second.ledger.losses(), @space, @setup.randomness).missing(@setup.inputs)
+
+  measuring.plan.tried(measuring.ledger.losses(), @space, @setup.randomness).missing(@setup.inputs)
 }
 
 // Returns the ranked shares, once the study is done.
@@ -333,7 +348,7 @@ pub fn Study.report(self) -> Report fails Unfinished | EstimateError {
   // The shares come from each block in which no run failed, once, and from no other.
   claim before sobol.divide(blocks, screened, confidence) {
     @measuring is some(second)
-      and second.stage.ledger.are_surviving_outputs(blocks)
+      and second.ledger.are_surviving_outputs(blocks)
       and @screening.ledger.are_surviving_outputs(screened)
       and identical(confidence, @setup.confidence)
   }
@@ -350,14 +365,14 @@ pub fn Study.report(self) -> Report fails Unfinished | EstimateError {
   }
 
   claim if succeeds {
-    @measuring is some(second) and result.blocks_used == second.stage.ledger.surviving_blocks().size
+    @measuring is some(second) and result.blocks_used == second.ledger.surviving_blocks().size
   }
 
   measuring = @measuring else fail Unfinished {}
   if not @is_done() { fail Unfinished {} }
 
   selection = measuring.selection
-  blocks = ledger.into_outputs(measuring.stage.ledger.complete_blocks())
+  blocks = ledger.into_outputs(measuring.ledger.complete_blocks())
   screened = ledger.into_outputs(@screening.ledger.complete_blocks())
   indices = sobol.divide(blocks, screened, @setup.confidence)
   ranked = @kept_shares(selection, indices).sorted_by(share => -share.total.estimate)
@@ -365,7 +380,7 @@ pub fn Study.report(self) -> Report fails Unfinished | EstimateError {
   screened_out = @screened_share(selection, indices)
   var all = copy ranked
   if screened_out is some(share) { all.push(share) }
-  linked = @linked_to_failures(measuring.stage)
+  linked = @linked_to_failures(measuring)
   untried = @untried_choices()
   barred = barred_by(linked, untried, @setup.groups)
   safe_to_fix = shares.safe_to_fix(all, barred, @setup.threshold)
@@ -379,28 +394,30 @@ pub fn Study.report(self) -> Report fails Unfinished | EstimateError {
     untried_choices: untried,
     screening: selection.effects,
     failures: @failures(),
-    blocks_planned: measuring.stage.ledger.layout.blocks,
+    blocks_planned: measuring.ledger.layout.blocks,
     blocks_used: blocks.size,
   }
 }
 
-fn Study.current_stage(self) -> read Stage {
-  if @measuring is some(measuring) { measuring.stage } else { @screening }
+fn Study.current_ledger(self) -> read Ledger {
+  if @measuring is some(measuring) { measuring.ledger } else { @screening.ledger }
 }
 
-fn Study.stage_of(self, id: Int) -> read Stage {
-  if @screening.ledger.layout.has(id) { @screening } else { @current_stage() }
+fn Study.run(self, id: Int) -> Run {
+  if @measuring is some(measuring) and not @screening.plan.layout.has(id) {
+    measuring.plan.run(id, @space, @setup.randomness)
+  } else {
+    @screening.plan.run(id, @space, @setup.randomness)
+  }
 }
-
-fn Study.run(self, id: Int) -> Run { @stage_of(id).plan.run(id, @space, @setup.randomness) }
 
 // Plans the second stage from the complete blocks of the first.
 fn plan_measuring(
   setup: Setup,
   inputs: Space,
-  first: Plan,
+  first: ScreeningPlan,
   blocks: [Complete],
-) -> (Selection, Plan) {
+) -> (Selection, MeasuringPlan) {
   claim result.1.layout.first_run == first.layout.end() and result.1.layout.fits_in(setup.budget)
   claim result.0.keeps_listed(inputs.factors)
 
@@ -415,19 +432,19 @@ fn plan_measuring(
   trials = first.trials(blocks, setup.randomness)
   selection = morris.screen(inputs.factors, trials, setup.threshold, max_shares)
   layout = budget.measuring(setup.budget, spent, selection.shares().size)
-  plan = stage.measuring(inputs, selection, layout, first.layout.blocks)
+  plan = MeasuringPlan.new(inputs, selection, layout, first.layout.blocks)
   (selection, plan)
 }
 
-fn Study.failures_in(self, its_stage: Stage) -> List<Failure> {
-  layout = its_stage.ledger.layout
-  its_stage.ledger.failures().map(((id, reason)) => {
+fn Study.failures_in(self, ledger: Ledger) -> List<Failure> {
+  layout = ledger.layout
+  ledger.failures().map(((id, reason)) => {
     block_start = layout.start_of(layout.block_of(id))
     Failure { run: @run(id), reason, block_start, block_size: layout.block_size }
   })
 }
 
-fn Study.linked_to_failures(self, second: Stage) -> List<Text> {
+fn Study.linked_to_failures(self, second: Measuring) -> List<Text> {
   claim result.is_empty() or @screening.ledger.has_failure() or second.ledger.has_failure()
 
   links.find(
@@ -464,14 +481,18 @@ fn Study.screened_share(self, selection: Selection, indices: [Indices]) -> Share
 }
 
 // Returns how many runs have been planned so far. Their ids count from 0.
-spec fn Study.planned(self) -> Int { @current_stage().ledger.layout.end() }
+spec fn Study.planned(self) -> Int { @current_ledger().layout.end() }
 
-internal spec fn Study.outcome(self, id: Int) -> Outcome? { @stage_of(id).ledger.outcomes.get(id) }
+spec fn Study.ledger_of(self, id: Int) -> read Ledger {
+  if @screening.ledger.layout.has(id) { @screening.ledger } else { @current_ledger() }
+}
+
+internal spec fn Study.outcome(self, id: Int) -> Outcome? { @ledger_of(id).outcomes.get(id) }
 
 // Whether it's done, and at least 30 measuring blocks survive, whose base runs aren't all alike.
 internal spec fn Study.has_report(self) -> Bool {
   measuring = @measuring else return false
-  bases = measuring.stage.ledger.surviving_bases()
+  bases = measuring.ledger.surviving_bases()
   @is_done() and bases.size >= 30 and any base in bases { base != bases[0] }
 }
 
@@ -489,7 +510,7 @@ spec fn Study.are_its_failures(self, failures: [Failure]) -> Bool {
 
 spec fn Study.has_failed(self, failure: Failure) -> Bool {
   id = failure.run.id
-  layout = @stage_of(id).plan.layout
+  layout = @ledger_of(id).layout
   (@outcome(id) is some(:failed(reason)) and reason == failure.reason)
     and (@run(id) returns _ and identical(failure.run, @run(id)))
     and failure.block_size == layout.block_size
@@ -537,7 +558,7 @@ internal spec fn Study.agrees_with(self, other: Study) -> Bool {
 }
 
 spec fn Study.is_lost(self, id: Int) -> Bool {
-  results = @stage_of(id).ledger
+  results = @ledger_of(id)
   results.layout.has(id)
     and results.has_failure_in((id - results.layout.first_run) / results.layout.block_size)
 }

@@ -19,8 +19,8 @@ pub proof fn same_findings(a: Study, b: Study) {
   done_ledgers_agree(a.screening.ledger, b.screening.ledger)
   if a.measuring is some(x) and b.measuring is some(y) {
     same_complete_blocks(a.screening.ledger, b.screening.ledger, x.screened, y.screened)
-    prove identical(x.selection, y.selection) and identical(x.stage.plan, y.stage.plan)
-    done_ledgers_agree(x.stage.ledger, y.stage.ledger)
+    prove identical(x.selection, y.selection) and identical(x.plan, y.plan)
+    done_ledgers_agree(x.ledger, y.ledger)
     same_but_for_failures(a, b)
   }
 }
@@ -39,7 +39,7 @@ pub proof fn same_report(a: Study, b: Study) {
   same_progress(a.screening.ledger, b.screening.ledger)
   if a.measuring is some(x) and b.measuring is some(y) {
     same_complete_blocks(a.screening.ledger, b.screening.ledger, x.screened, y.screened)
-    same_progress(x.stage.ledger, y.stage.ledger)
+    same_progress(x.ledger, y.ledger)
     same_but_for_failures(a, b)
     same_failures(a, b, a.failures(), b.failures())
   }
@@ -50,8 +50,8 @@ proof fn same_but_for_failures(a: Study, b: Study) {
   require ledgers_agree(a.screening.ledger, b.screening.ledger)
   require a.measuring is some(x)
     and b.measuring is some(y)
-    and identical((x.selection, x.stage.plan), (y.selection, y.stage.plan))
-    and ledgers_agree(x.stage.ledger, y.stage.ledger)
+    and identical((x.selection, x.plan), (y.selection, y.plan))
+    and ledgers_agree(x.ledger, y.ledger)
 
   claim a.has_report() == b.has_report()
   claim if a.report() returns first {
@@ -62,8 +62,8 @@ proof fn same_but_for_failures(a: Study, b: Study) {
 
   if a.measuring is some(x) and b.measuring is some(y) {
     same_evidence(a.screening.ledger, b.screening.ledger)
-    same_evidence(x.stage.ledger, y.stage.ledger)
-    same_bases(x.stage.ledger, y.stage.ledger)
+    same_evidence(x.ledger, y.ledger)
+    same_bases(x.ledger, y.ledger)
   }
 }
 
@@ -150,9 +150,7 @@ proof fn same_complete_blocks(a: Ledger, b: Ledger, of_a: [Complete], of_b: [Com
 
 proof fn same_failures(a: Study, b: Study, of_a: [Failure], of_b: [Failure]) {
   require a.has_start_of(b), a.agrees_with(b)
-  require a.measuring is some(x)
-    and b.measuring is some(y)
-    and identical(x.stage.plan, y.stage.plan)
+  require a.measuring is some(x) and b.measuring is some(y) and identical(x.plan, y.plan)
   require a.are_its_failures(of_a), b.are_its_failures(of_b)
 
   claim identical(of_a, of_b)

@@ -47,7 +47,11 @@ pub type Ledger {
   claim @is_done() or @is_pending(@first_pending)
   claim every run in @layout.first_run..@first_pending { not @is_pending(run) }
 
-pub fn Ledger.new(layout: Layout) -> Ledger { Ledger { layout, first_pending: layout.first_run } }
+pub fn Ledger.new(layout: Layout) -> Ledger {
+  claim result.layout == layout and result.outcomes.is_empty()
+
+  Ledger { layout, first_pending: layout.first_run }
+}
 
 // Keeps a run's outcome. The same one may come again, as it can from a job queue. A different one
 // is refused, since keeping either silently would make the answer depend on their order.

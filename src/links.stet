@@ -16,11 +16,19 @@ data Losses { blocks: Int = 0, lost: Int = 0 }
 // Counts one stage's blocks, and those that touch each part of each axis.
 pub type Tally { all: Losses, touching: List<[Losses; parts]> }
 
-pub fn Tally.new(axes: Size) -> Tally {
+// A stage that lost no block is left empty, since it can't show a link.
+pub fn Tally.of_stage(losses: [Bool], axes: Size, points_of: pure fn(Int) -> Block) -> Tally {
+  var tally = Tally.new(axes)
+  if not losses.has(true) { return tally }
+  for block, is_lost in losses { tally.add(points_of(block), is_lost) }
+  tally
+}
+
+fn Tally.new(axes: Size) -> Tally {
   Tally { all: Losses {}, touching: List.filled(axes, [Losses {}; parts]) }
 }
 
-pub fn Tally.add(edit self, block: Block, is_lost: Bool) {
+fn Tally.add(edit self, block: Block, is_lost: Bool) {
   @all.add(is_lost)
   for axis, edit by_part in @touching {
     for part in 0..parts {

@@ -3,9 +3,9 @@
 import unicode
 import ./intervals { Interval }
 import ./morris { Effect }
+import ./plans { Run }
 import ./shares { Share }
 import ./space { Held }
-import ./stage { Run }
 import ./tried { Untried }
 
 // A failed run. None of the `block_size` runs from the id `block_start` on was used.
