@@ -139,12 +139,11 @@ pub fn Study.new(take setup: Setup) -> Study fails SetupError | InputError | Ran
   if not (0.0 < setup.confidence < 1.0) { fail SetupError.bad_confidence }
   inputs = Space.new(setup.inputs, setup.groups, setup.always_measure)
 
-  factors = inputs.factors.size
-  listed = inputs.always_measured_count()
-  needed = budget.smallest(factors, listed)
+  factors = inputs.factor_counts()
+  needed = budget.smallest(factors)
   if setup.budget < needed { fail SetupError.budget_too_small(needed) }
   runs = Size.of(setup.budget) else fail SetupError.budget_too_large
-  setup.randomness.check_supply(budget.most_blocks(runs, factors, listed), inputs.axis_count)
+  setup.randomness.check_supply(budget.most_blocks(runs, factors), inputs.axis_count)
 
   // Rounded numbers are often 0 or 1, which are so far out in a tail that they'd decide the
   // ranking.
@@ -152,7 +151,7 @@ pub fn Study.new(take setup: Setup) -> Study fails SetupError | InputError | Ran
     setup.randomness.check_no_ends(tailed.name)
   }
 
-  layout = budget.screening(runs, factors, listed)
+  layout = budget.screening(runs, factors)
   screening = Screening { plan: ScreeningPlan.new(inputs, layout), ledger: Ledger.new(layout) }
   Study { setup, space: inputs, screening }
 }
@@ -427,8 +426,8 @@ fn plan_measuring(
   }
 
   spent = first.layout.end()
-  (factors, listed) = (inputs.factors.size, inputs.always_measured_count())
-  max_shares = budget.bearable_shares(setup.budget, factors, first.layout, blocks.size, listed)
+  factors = inputs.factor_counts()
+  max_shares = budget.bearable_shares(setup.budget, factors, first.layout, blocks.size)
   trials = first.trials(blocks, setup.randomness)
   selection = morris.screen(inputs.factors, trials, setup.threshold, max_shares)
   layout = budget.measuring(setup.budget, spent, selection.shares().size)

@@ -1,10 +1,10 @@
 // Divides the run budget between the two stages: screening, and then measuring the shares.
-//
-// Throughout, `listed` is how many of the factors are always measured.
 
 // Screening takes a fifth of the budget, unless either stage would then have too few blocks.
 const screening_divisor = 5
-const min_screening_blocks = 5
+
+// Screening moves each factor at least this many times.
+const min_moves = 4
 
 // One failed run loses a block, so they're kept small. Smaller ones would spend more on base runs.
 const max_factors_in_block = 5
@@ -16,6 +16,9 @@ pub const min_measuring_blocks = 64
 const min_expected_blocks = 50.0
 
 pub type Count = Size where it >= 1
+
+// How many factors a study has, and how many of those are always measured.
+pub data FactorCounts { all: Count, always_measured: Size }
 
 // A stage's runs, which have consecutive ids and come in matched blocks of one size.
 pub data Layout { first_run: Size, block_size: Count, blocks: Size }
@@ -39,31 +42,40 @@ pub spec fn Layout.fits_in(self, budget: Int) -> Bool {
 }
 
 // Returns the runs that it takes to screen every factor, and then to measure the fewest shares.
-pub fn smallest(factors: Count, listed: Size = 0) -> Int {
-  smallest_screening(factors) + smallest_measuring(factors, listed)
+pub fn smallest(factors: FactorCounts) -> Int {
+  smallest_screening(factors) + smallest_measuring(factors)
 }
 
-fn smallest_screening(factors: Count) -> Int { min_screening_blocks * (factors + 1) }
-
-fn smallest_measuring(factors: Count, listed: Size) -> Int {
-  min_measuring_blocks * (fewest_shares(factors, listed) + 2)
+// A factor needs a run for each of its moves, and its part of those blocks' base runs, rounded up.
+// The spare runs are those that cutting the stage into whole blocks may lose.
+fn smallest_screening(factors: FactorCounts) -> Int {
+  runs_per_factor = min_moves + min_moves.ceil_div(max_factors_in_block)
+  spare_runs = max_factors_in_block
+  runs_per_factor * factors.all + spare_runs
 }
 
-// Each listed factor has a share, or else the strongest has, and any others have one between them.
-fn fewest_shares(factors: Count, listed: Size) -> Count { min(factors, max(listed, 1) + 1) }
+fn smallest_measuring(factors: FactorCounts) -> Int {
+  min_measuring_blocks * (fewest_shares(factors) + 2)
+}
+
+// Each factor that's always measured has a share, or else the strongest has, and any others have
+// one between them.
+fn fewest_shares(factors: FactorCounts) -> Count {
+  min(factors.all, max(factors.always_measured, 1) + 1)
+}
 
 // A screening block has a base run, and a run for each of a few factors.
-pub fn screening(budget: Size, factors: Count, listed: Size = 0) -> Layout {
-  require budget >= smallest(factors, listed)
+pub fn screening(budget: Size, factors: FactorCounts) -> Layout {
+  require budget >= smallest(factors)
 
-  claim result.blocks >= min_screening_blocks
-  claim result.end() + smallest_measuring(factors, listed) <= budget
+  claim result.blocks >= 5
+  claim result.end() + smallest_measuring(factors) <= budget
 
   // There are enough runs to move every factor four times.
-  claim result.blocks * (result.block_size - 1) >= 4 * factors
+  claim result.blocks * (result.block_size - 1) >= 4 * factors.all
 
-  block_size = min(factors, max_factors_in_block) + 1
-  runs = min(budget / screening_divisor, budget - smallest_measuring(factors, listed))
+  block_size = min(factors.all, max_factors_in_block) + 1
+  runs = min(budget / screening_divisor, budget - smallest_measuring(factors))
   Layout { first_run: 0, block_size, blocks: max(runs, smallest_screening(factors)) / block_size }
 }
 
@@ -74,15 +86,9 @@ pub fn affordable_shares(budget: Size, spent: Size) -> Int {
 
 // Returns how many shares can be measured if runs go on failing as they did in the `first` stage.
 // Each share makes a block one run longer, and so likelier to be lost.
-pub fn bearable_shares(
-  budget: Size,
-  factors: Count,
-  first: Layout,
-  surviving: Size,
-  listed: Size = 0,
-) -> Int {
-  fewest = fewest_shares(factors, listed)
-  most = min(factors, affordable_shares(budget, first.end()))
+pub fn bearable_shares(budget: Size, factors: FactorCounts, first: Layout, surviving: Size) -> Int {
+  fewest = fewest_shares(factors)
+  most = min(factors.all, affordable_shares(budget, first.end()))
 
   // Losing every block gives no rate to plan by, so it's taken for an outage.
   if surviving == 0 { return most }
@@ -111,7 +117,7 @@ pub fn measuring(budget: Size, spent: Size, shares: Count) -> Layout {
 }
 
 // Returns the most blocks that the two stages can have, which is when screening keeps least.
-pub fn most_blocks(budget: Size, factors: Count, listed: Size = 0) -> Int {
-  first = screening(budget, factors, listed)
-  first.blocks + measuring(budget, first.end(), fewest_shares(factors, listed)).blocks
+pub fn most_blocks(budget: Size, factors: FactorCounts) -> Int {
+  first = screening(budget, factors)
+  first.blocks + measuring(budget, first.end(), fewest_shares(factors)).blocks
 }

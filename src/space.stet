@@ -4,6 +4,7 @@
 // position from 0 to 1, which is a percentile of an input's distribution. Each input has its own
 // axis, except that a lockstep group shares one.
 
+import ./budget { FactorCounts }
 import ./choices
 import ./distribution { Distribution, Flaw, Quantiles }
 
@@ -65,7 +66,7 @@ pub type Space {
   claim @quantiles.size == @inputs.size
   claim every at, input in @inputs { input.allows_all(@quantiles[at]) }
 
-pub fn Space.new(inputs: [Input], groups: [Group], always_measure: [Text] = []) -> Space
+pub fn Space.new(inputs: [Input], groups: [Group], always_measure: [Text]) -> Space
     fails InputError {
   claim if succeeds { result.always_measures(always_measure, groups) }
 
@@ -105,8 +106,9 @@ pub fn Space.new(inputs: [Input], groups: [Group], always_measure: [Text] = []) 
   Space { inputs, factors: factors.values(), axis_count, axis_of_input, quantiles }
 }
 
-pub fn Space.always_measured_count(self) -> Size {
-  @factors.count(factor => factor.is_always_measured)
+pub fn Space.factor_counts(self) -> FactorCounts {
+  always_measured = @factors.count(factor => factor.is_always_measured)
+  FactorCounts { all: @factors.size, always_measured }
 }
 
 // Turns a position on each axis into a value for each input.
