@@ -13,7 +13,7 @@ import ./src/distribution
 import ./src/intervals { Indices }
 import ./src/ledger { Complete, Ledger }
 import ./src/links
-import ./src/morris { Selection }
+import ./src/morris { Findings, Selection }
 import ./src/plans { MeasuringPlan, ScreeningPlan }
 import ./src/report
 import ./src/sampling
@@ -102,13 +102,13 @@ pub type Study {
   }
   claim @screening.ledger.layout == @screening.plan.layout
   claim if @measuring is some(second) { second.ledger.layout == second.plan.layout }
-  claim if @measuring is some(second) { second.selection.keeps_listed(@space.factors) }
+  claim if @measuring is some(second) { second.findings.selection.keeps_listed(@space.factors) }
   // The second stage's plan depends on no outcomes but those of the first's complete blocks.
   claim if @measuring is some(second) { @screening.ledger.are_complete_blocks(second.screened) }
   claim if @measuring is some(second) {
     second.screened.size <= 1 << 48
       and identical(
-        (second.selection, second.plan),
+        (second.findings, second.plan),
         plan_measuring(@setup, @space, @screening.plan, second.screened),
       )
   }
@@ -119,7 +119,7 @@ type Screening { plan: ScreeningPlan, ledger: Ledger }
 type Measuring {
   plan: MeasuringPlan,
   ledger: Ledger,
-  selection: Selection,
+  findings: Findings,
   screened: ProofOnly<List<Complete>>,
 }
 
@@ -225,11 +225,11 @@ pub fn Study.record(edit self, id: Int, outcome: Outcome) fails RunError {
 
   if @measuring is none and @screening.ledger.is_done() {
     blocks = @screening.ledger.complete_blocks()
-    (selection, plan) = plan_measuring(@setup, @space, @screening.plan, blocks)
+    (findings, plan) = plan_measuring(@setup, @space, @screening.plan, blocks)
     @measuring = Measuring {
       ledger: Ledger.new(plan.layout),
       plan,
-      selection,
+      findings,
       screened: proof_only(blocks),
     }
   }
@@ -370,7 +370,7 @@ pub fn Study.report(self) -> Report fails Unfinished | EstimateError {
   measuring = @measuring else fail Unfinished {}
   if not @is_done() { fail Unfinished {} }
 
-  selection = measuring.selection
+  selection = measuring.findings.selection
   blocks = ledger.into_outputs(measuring.ledger.complete_blocks())
   screened = ledger.into_outputs(@screening.ledger.complete_blocks())
   indices = sobol.divide(blocks, screened, @setup.confidence)
@@ -391,7 +391,7 @@ pub fn Study.report(self) -> Report fails Unfinished | EstimateError {
     hold_at: @space.medians(safe_to_fix),
     linked_to_failures: linked,
     untried_choices: untried,
-    screening: selection.effects,
+    screening: measuring.findings.effects,
     failures: @failures(),
     blocks_planned: measuring.ledger.layout.blocks,
     blocks_used: blocks.size,
@@ -416,9 +416,9 @@ fn plan_measuring(
   inputs: Space,
   first: ScreeningPlan,
   blocks: [Complete],
-) -> (Selection, MeasuringPlan) {
+) -> (Findings, MeasuringPlan) {
   claim result.1.layout.first_run == first.layout.end() and result.1.layout.fits_in(setup.budget)
-  claim result.0.keeps_listed(inputs.factors)
+  claim result.0.selection.keeps_listed(inputs.factors)
 
   // Screening loses none of the blocks.
   claim before morris.screen(_, trials, _, _) {
@@ -429,10 +429,10 @@ fn plan_measuring(
   factors = inputs.factor_counts()
   max_shares = budget.bearable_shares(setup.budget, factors, first.layout, blocks.size)
   trials = first.trials(blocks, setup.randomness)
-  selection = morris.screen(inputs.factors, trials, setup.threshold, max_shares)
-  layout = budget.measuring(setup.budget, spent, selection.shares().size)
-  plan = MeasuringPlan.new(inputs, selection, layout, first.layout.blocks)
-  (selection, plan)
+  findings = morris.screen(inputs.factors, trials, setup.threshold, max_shares)
+  layout = budget.measuring(setup.budget, spent, findings.selection.shares().size)
+  plan = MeasuringPlan.new(inputs, findings.selection, layout, first.layout.blocks)
+  (findings, plan)
 }
 
 fn Study.failures_in(self, ledger: Ledger) -> List<Failure> {

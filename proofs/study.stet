@@ -19,7 +19,7 @@ pub proof fn same_findings(a: Study, b: Study) {
   done_ledgers_agree(a.screening.ledger, b.screening.ledger)
   if a.measuring is some(x) and b.measuring is some(y) {
     same_complete_blocks(a.screening.ledger, b.screening.ledger, x.screened, y.screened)
-    prove identical(x.selection, y.selection) and identical(x.plan, y.plan)
+    prove identical(x.findings, y.findings) and identical(x.plan, y.plan)
     done_ledgers_agree(x.ledger, y.ledger)
     same_but_for_failures(a, b)
   }
@@ -50,7 +50,7 @@ proof fn same_but_for_failures(a: Study, b: Study) {
   require ledgers_agree(a.screening.ledger, b.screening.ledger)
   require a.measuring is some(x)
     and b.measuring is some(y)
-    and identical((x.selection, x.plan), (y.selection, y.plan))
+    and identical((x.findings, x.plan), (y.findings, y.plan))
     and ledgers_agree(x.ledger, y.ledger)
 
   claim a.has_report() == b.has_report()

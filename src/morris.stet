@@ -8,7 +8,7 @@ import ./space { Factor }
 
 // The factors that are screened out may seem to have this much of the threshold between them. The
 // rest is room for screening's error, and for the width of their interval when they're measured.
-const screened_part_of_threshold = 0.25
+const weak_part_of_threshold = 0.25
 
 // An elementary effect can be about 8 times the largest output, and so could overflow without this.
 const headroom = 16.0
@@ -28,40 +28,26 @@ pub data Effect {
   sigma: F64?,
 }
 
-// What screening found. `kept` and `screened_out` hold the indexes of factors.
-pub data Selection { effects: List<Effect>, kept: List<Int>, screened_out: List<Int> }
+// Which factors get a share of their own. Both lists hold their indexes.
+pub data Selection { kept: List<Int>, screened_out: List<Int> }
+
+pub data Findings { effects: List<Effect>, selection: Selection }
+
+// The factors' indexes, from the strongest to the weakest. Those after the first `strong` are weak.
+type Ranking { order: List<Int>, strong: Size }
+  claim every factor in 0..@order.size { @order.has(factor) }
 
 // Screens out the weakest factors, apart from any that are always measured. They share one of the
 // `max_shares` that can be measured.
-pub fn screen(factors: [Factor], trials: [Trial], threshold: F64, max_shares: Int) -> Selection {
+pub fn screen(factors: [Factor], trials: [Trial], threshold: F64, max_shares: Int) -> Findings {
   require max_shares >= 1
 
-  claim result.keeps_listed(factors)
-
-  listed =
-    Set.of(List.filled_by(factors.size, at => at).filter(at => factors[at].is_always_measured))
+  claim result.selection.keeps_listed(factors)
 
   // One block is too little to say how strong the strongest factors are.
-  if trials.size < 2 {
-    return select([], List.filled(factors.size, none), threshold, max_shares, listed)
-  }
-
-  // The weights share a scale. Each summary has its own, or one huge effect would zero the others.
-  by_factor = shrunk_effects(factors.size, trials)
-  scale = Scale.fitting(by_factor.map(shrunk => shrunk[..]))
-  var effects = List<Effect>(), weights = List<F64?>.filled(factors.size, none)
-  for at, shrunk in by_factor {
-    // One effect has no sigma. It does give a weight, since a wrong one shows up when the factors
-    // that were screened out are measured, while keeping a factor makes every block longer.
-    if shrunk.is_empty() { continue }
-    if shrunk.size >= 2 { effects.push(summarize(factors[at], shrunk)) }
-
-    // Unlike mu*, the mean square is roughly in proportion to the factor's total effect.
-    weights[at] = mean(shrunk.map(effect => scale.apply(effect).powi(2)))
-  }
-
-  effects.sort_by(effect => -effect.mu_star)
-  select(effects, weights, threshold, max_shares, listed)
+  by_factor = shrunk_effects(factors.size, if trials.size < 2 { [] } else { trials })
+  selection = select(factors, rank(weights_of(by_factor), threshold), max_shares)
+  Findings { effects: summaries(factors, by_factor), selection }
 }
 
 // Returns the factors that each measured share covers. Those that were screened out come last.
@@ -84,6 +70,18 @@ fn shrunk_effects(factors: Size, trials: [Trial]) -> List<List<F64>> {
   by_factor
 }
 
+// The largest mu* comes first. A factor with a single effect has no sigma, and is left out.
+fn summaries(factors: [Factor], by_factor: [List<F64>]) -> List<Effect> {
+  var effects = List<Effect>()
+  for at, shrunk in by_factor {
+    if shrunk.size >= 2 { effects.push(summarize(factors[at], shrunk)) }
+  }
+
+  effects.sort_by(effect => -effect.mu_star)
+  effects
+}
+
+// Each summary has its own scale, or one huge effect would zero the others.
 fn summarize(factor: Factor, shrunk: [F64]) -> Effect {
   scale = Scale.fitting([shrunk])
   elementary = shrunk.map(effect => scale.apply(effect) * headroom)
@@ -97,41 +95,61 @@ fn summarize(factor: Factor, shrunk: [F64]) -> Effect {
   Effect { name: factor.name, mu_star, mu: scale.undo(mu), sigma: scale.undo(variance.sqrt()) }
 }
 
-// A factor has no weight in `found` if failures left no evidence about it. One that's `listed` is
-// weighed like any other, so that listing it doesn't change which of the others count as weak.
-fn select(
-  take effects: List<Effect>,
-  found: [F64?],
-  threshold: F64,
-  max_shares: Int,
-  listed: Set<Int> = Set(),
-) -> Selection {
-  claim every factor in 0..found.size {
-    if listed.has(factor) { result.kept.has(factor) }
-  }
+// A factor's weight is its mean squared effect, which unlike mu* is roughly in proportion to its
+// total effect. It has none if failures left no evidence about it. A single effect is enough, since
+// a wrong weight shows up when the factors that were screened out are measured, while keeping a
+// factor makes every block longer.
+fn weights_of(by_factor: [List<F64>]) -> List<F64?> {
+  scale = Scale.fitting(by_factor.map(shrunk => shrunk[..]))
+  by_factor.map(shrunk => {
+    if shrunk.is_empty() { none } else { mean(shrunk.map(effect => scale.apply(effect).powi(2))) }
+  })
+}
 
-  allowed = found.filter_map(weight => weight).sum() * threshold * screened_part_of_threshold
+// A factor that's always measured is ranked like any other, so that it doesn't change which of the
+// others are weak.
+fn rank(known: [F64?], threshold: F64) -> Ranking {
+  allowed = known.filter_map(weight => weight).sum() * threshold * weak_part_of_threshold
 
   // A factor with no weight counts as just too strong to screen out, unless the budget has to.
-  weights = found.map(weight => weight else allowed)
-  ranked = List
+  weights = known.map(weight => weight else allowed)
+  order = List
     .filled_by(weights.size, factor => factor)
-    .sorted_by(factor => (-weights[factor], found[factor] is not none))
-  var passed = ranked.size, screened_weight = 0.0
-  while passed > 0 and screened_weight + weights[ranked[passed - 1]] < allowed {
-    passed -= 1
-    screened_weight += weights[ranked[passed]]
+    .sorted_by(factor => (-weights[factor], known[factor] is not none))
+  var strong = order.size, weak_weight = 0.0
+  while strong > 0 and weak_weight + weights[order[strong - 1]] < allowed {
+    strong -= 1
+    weak_weight += weights[order[strong]]
   }
 
-  others = ranked.filter(factor => not listed.has(factor))
-  var others_kept = ranked[..passed].count(factor => not listed.has(factor))
-  if ranked.size > max_shares { others_kept = min(others_kept, max_shares - 1 - listed.size) }
+  Ranking { order, strong }
+}
 
-  // Screening out a single factor would save no runs.
+// Keeps the factors that are always measured, and then as many strong ones as there are shares for.
+fn select(factors: [Factor], ranking: Ranking, max_shares: Int) -> Selection {
+  require ranking.order.size == factors.size
+
+  claim result.keeps_listed(factors)
+
+  others = ranking.order.filter(at => not factors[at].is_always_measured)
+  var others_kept = ranking.order[..ranking.strong].count(at => not factors[at].is_always_measured)
+
+  // Screening out n factors saves n - 1 shares, so it's no use to screen out just one.
+  shares_short = factors.size - max_shares
+  if shares_short > 0 {
+    others_kept = min(others_kept, others.size - (shares_short + 1))
+  }
+
   if others_kept == others.size - 1 { others_kept = others.size }
+
   screened_out = Set.of(others[others_kept..])
-  kept = ranked.filter(factor => not screened_out.has(factor))
-  Selection { effects, kept, screened_out: screened_out.keys().sorted() }
+  kept = ranking.order.filter(at => not screened_out.has(at))
+  prove every at in 0..factors.size { ranking.order.has(at) }
+  prove every at, factor in factors {
+    if factor.is_always_measured { not screened_out.has(at) }
+  }
+
+  Selection { kept, screened_out: screened_out.keys().sorted() }
 }
 
 fn mean(numbers: [F64]) -> F64 { numbers.sum() / F64(numbers.size) }

@@ -47,7 +47,8 @@ test "the largest change over the shortest step doesn't overflow" {
 }
 
 test "nothing is screened out without evidence" {
-  expect screen(factors, [], 0.05, 2) == Selection { effects: [], kept: [0, 1], screened_out: [] }
+  expect screen(factors, [], 0.05, 2)
+    == Findings { effects: [], selection: Selection { kept: [0, 1], screened_out: [] } }
 }
 
 test "an output belongs to the factor that its own block moved" {
@@ -56,36 +57,50 @@ test "an output belongs to the factor that its own block moved" {
     == [Effect { name: "pair", mu_star: 2.0, mu: none, sigma: none }]
 }
 
+fn select_by(
+  weights: [F64?],
+  threshold: F64,
+  max_shares: Int,
+  always_measured: [Int] = [],
+) -> Selection {
+  weighed = List.filled_by(weights.size, at => {
+    Factor { name: "x{at}", is_always_measured: always_measured.has(at) }
+  })
+
+  select(weighed, rank(weights, threshold), max_shares)
+}
+
 test "a factor with no evidence comes after the strong ones, and only a budget screens it out" {
-  expect select([], [0.0, none, 9.0, 0.0, none], 0.05, 9).shares() == [[2], [1], [4], [0, 3]]
-  expect select([], [0.0, none, 9.0, 0.0, none], 0.05, 3).shares() == [[2], [1], [0, 3, 4]]
-  expect select([], [0.0, 0.0, none], 0.05, 2).shares() == [[2], [0, 1]]
+  expect select_by([0.0, none, 9.0, 0.0, none], 0.05, 9).shares() == [[2], [1], [4], [0, 3]]
+  expect select_by([0.0, none, 9.0, 0.0, none], 0.05, 3).shares() == [[2], [1], [0, 3, 4]]
+  expect select_by([0.0, 0.0, none], 0.05, 2).shares() == [[2], [0, 1]]
 }
 
 test "weak factors are screened out only while they are weak together" {
-  expect select([], [0.5, 98.0, 0.0, 0.6, 0.9], 0.05, 9).shares() == [[1], [4], [0, 2, 3]]
+  expect select_by([0.5, 98.0, 0.0, 0.6, 0.9], 0.05, 9).shares() == [[1], [4], [0, 2, 3]]
 }
 
-test "one weak factor keeps its own share" { expect select([], [0.0, 1.0], 0.05, 2).kept == [1, 0] }
+test "one weak factor keeps its own share" { expect select_by([0.0, 1.0], 0.05, 2).kept == [1, 0] }
 
 test "a tight budget keeps only the strongest" {
-  expect select([], [1.0, 4.0, 2.0, 3.0], 0.05, 3).shares() == [[1], [3], [0, 2]]
+  expect select_by([1.0, 4.0, 2.0, 3.0], 0.05, 3).shares() == [[1], [3], [0, 2]]
 }
 
 test "a listed factor is put back, and no other is screened out in its place" {
-  expect select([], [0.5, 98.0, 0.0, 0.6, 0.7], 0.05, 9, Set.of([3])).shares()
+  expect select_by([0.5, 98.0, 0.0, 0.6, 0.7], 0.05, 9, always_measured: [3]).shares()
     == [[1], [4], [3], [0, 2]]
 }
 
 test "a tight budget keeps the listed factors, and then the strongest" {
-  expect select([], [1.0, 4.0, 2.0, 3.0], 0.05, 3, Set.of([0])).shares() == [[1], [0], [2, 3]]
-  expect select([], [1.0, 4.0, 2.0, 3.0], 0.05, 2, Set.of([0])).shares() == [[0], [1, 2, 3]]
+  expect select_by([1.0, 4.0, 2.0, 3.0], 0.05, 3, always_measured: [0]).shares()
+    == [[1], [0], [2, 3]]
+  expect select_by([1.0, 4.0, 2.0, 3.0], 0.05, 2, always_measured: [0]).shares() == [[0], [1, 2, 3]]
 }
 
 test "each factor is in exactly one share" (weights: List<u8?>, more_shares: u8) {
   max_shares = 1 + Int(more_shares)
   shares =
-    select([], weights.map(weight => weight.map(known => F64(known))), 0.5, max_shares).shares()
+    select_by(weights.map(weight => weight.map(known => F64(known))), 0.5, max_shares).shares()
   expect shares.size <= max_shares
   expect shares.flat_map(share => share).sorted() == List.filled_by(weights.size, factor => factor)
 }
