@@ -57,7 +57,7 @@ spec fn is_among(arrivals: [Arrival], others: [Arrival]) -> Bool {
 }
 
 // Swapping two results that arrive one after the other changes neither the outcomes that are kept
-// nor the blocks that are dropped. Such swaps lead from any order to any other.
+// nor the blocks that are lost. Such swaps lead from any order to any other.
 pub fn swap_arrivals(start: Ledger, a: (Int, Outcome), b: (Int, Outcome)) -> ProofOnly<Bool> {
   require a.0 != b.0
 
@@ -71,6 +71,6 @@ pub fn swap_arrivals(start: Ledger, a: (Int, Outcome), b: (Int, Outcome)) -> Pro
   proof_only(
     (every run: Int {
       identical(forward.outcomes.get(run), backward.outcomes.get(run))
-    }) and every block: Int { forward.dropped.has(block) == backward.dropped.has(block) },
+    }) and every block: Int { forward.lost.has(block) == backward.lost.has(block) },
   )
 }

@@ -94,22 +94,26 @@ pub type Study {
   claim identical(@space.inputs, @setup.inputs)
   claim @space.always_measures(@setup.always_measure, @setup.groups)
   claim (@measuring is not none) == @screening.ledger.is_done()
-  // The ids start at 0, the second stage's follow the first's, and they all fit in the budget.
+  // The ids start at 0, measuring's follow screening's, and they all fit in the budget.
   claim @screening.plan.layout.first_run == 0 and @screening.plan.layout.fits_in(@setup.budget)
-  claim if @measuring is some(second) {
-    second.plan.layout.first_run == @screening.plan.layout.end()
-      and second.plan.layout.fits_in(@setup.budget)
+  claim if @measuring is some(measuring) {
+    measuring.plan.layout.first_run == @screening.plan.layout.end()
+      and measuring.plan.layout.fits_in(@setup.budget)
   }
   claim @screening.ledger.layout == @screening.plan.layout
-  claim if @measuring is some(second) { second.ledger.layout == second.plan.layout }
-  claim if @measuring is some(second) { second.findings.selection.keeps_listed(@space.factors) }
-  // The second stage's plan depends on no outcomes but those of the first's complete blocks.
-  claim if @measuring is some(second) { @screening.ledger.are_complete_blocks(second.screened) }
-  claim if @measuring is some(second) {
-    second.screened.size <= 1 << 48
+  claim if @measuring is some(measuring) { measuring.ledger.layout == measuring.plan.layout }
+  claim if @measuring is some(measuring) {
+    measuring.findings.selection.keeps_always_measured(@space.factors)
+  }
+  // Measuring's plan depends on no outcomes but those of screening's complete blocks.
+  claim if @measuring is some(measuring) {
+    @screening.ledger.are_complete_blocks(measuring.screening_blocks)
+  }
+  claim if @measuring is some(measuring) {
+    measuring.screening_blocks.size <= 1 << 48
       and identical(
-        (second.findings, second.plan),
-        plan_measuring(@setup, @space, @screening.plan, second.screened),
+        (measuring.findings, measuring.plan),
+        plan_measuring(@setup, @space, @screening.plan, measuring.screening_blocks),
       )
   }
 
@@ -120,7 +124,7 @@ type Measuring {
   plan: MeasuringPlan,
   ledger: Ledger,
   findings: Findings,
-  screened: ProofOnly<List<Complete>>,
+  screening_blocks: ProofOnly<List<Complete>>,
 }
 
 pub fn Study.new(take setup: Setup) -> Study fails SetupError | InputError | RandomnessError {
@@ -137,13 +141,13 @@ pub fn Study.new(take setup: Setup) -> Study fails SetupError | InputError | Ran
 
   if not (0.0 < setup.threshold < 1.0) { fail SetupError.bad_threshold }
   if not (0.0 < setup.confidence < 1.0) { fail SetupError.bad_confidence }
-  inputs = Space.new(setup.inputs, setup.groups, setup.always_measure)
+  space = Space.new(setup.inputs, setup.groups, setup.always_measure)
 
-  factors = inputs.factor_counts()
+  factors = space.factor_counts()
   needed = budget.smallest(factors)
   if setup.budget < needed { fail SetupError.budget_too_small(needed) }
   runs = Size.of(setup.budget) else fail SetupError.budget_too_large
-  setup.randomness.check_supply(budget.most_blocks(runs, factors), inputs.axis_count)
+  setup.randomness.check_supply(budget.most_blocks(runs, factors), space.axis_count)
 
   // Rounded numbers are often 0 or 1, which are so far out in a tail that they'd decide the
   // ranking.
@@ -152,8 +156,8 @@ pub fn Study.new(take setup: Setup) -> Study fails SetupError | InputError | Ran
   }
 
   layout = budget.screening(runs, factors)
-  screening = Screening { plan: ScreeningPlan.new(inputs, layout), ledger: Ledger.new(layout) }
-  Study { setup, space: inputs, screening }
+  screening = Screening { plan: ScreeningPlan.new(space, layout), ledger: Ledger.new(layout) }
+  Study { setup, space, screening }
 }
 
 // Returns the planned runs that still need an outcome, in order of id. To hand them out in batches,
@@ -219,8 +223,8 @@ pub fn Study.record(edit self, id: Int, outcome: Outcome) fails RunError {
 
   spec was = @screening.ledger
   @screening.ledger.record(id, outcome)
-  proof if @measuring is some(second) {
-    stragglers_complete_nothing(was, @screening.ledger, second.screened)
+  proof if @measuring is some(measuring) {
+    stragglers_complete_nothing(was, @screening.ledger, measuring.screening_blocks)
   }
 
   if @measuring is none and @screening.ledger.is_done() {
@@ -230,7 +234,7 @@ pub fn Study.record(edit self, id: Int, outcome: Outcome) fails RunError {
       ledger: Ledger.new(plan.layout),
       plan,
       findings,
-      screened: proof_only(blocks),
+      screening_blocks: proof_only(blocks),
     }
   }
 }
@@ -256,8 +260,8 @@ pub fn Study.untried_choices(self) -> List<Untried> fails Unfinished {
   claim succeeds == @is_done()
   claim if succeeds {
     every at, input in @setup.inputs {
-      if input.distribution is :choices(listed) {
-        every choice in listed {
+      if input.distribution is :choices(choices) {
+        every choice in choices {
           @has_tried(at, choice.value) or tried.lists(result, input.name, choice.value)
         }
       }
@@ -283,8 +287,8 @@ pub fn Study.report(self) -> Report fails Unfinished | EstimateError {
     }
   }
 
-  // Each name that's listed to always measure has its own share, or its group has.
-  claim if succeeds { @has_listed_in(result.shares) }
+  // Each name to always measure has its own share, or its group has.
+  claim if succeeds { @has_always_measured_in(result.shares) }
 
   // Only a total's upper end makes it negligible, or its inputs safe to fix.
   claim if succeeds {
@@ -305,8 +309,8 @@ pub fn Study.report(self) -> Report fails Unfinished | EstimateError {
   }
 
   claim if succeeds {
-    ruled_out = barred_by(result.linked_to_failures, result.untried_choices, @setup.groups)
-    fixable = result.all_shares().map(share => shares.without(share, ruled_out))
+    barred = barred_by(result.linked_to_failures, result.untried_choices, @setup.groups)
+    fixable = result.all_shares().map(share => shares.without(share, barred))
     shares.stay_below_together(result.safe_to_fix, fixable, threshold)
   }
 
@@ -318,8 +322,8 @@ pub fn Study.report(self) -> Report fails Unfinished | EstimateError {
   // The same goes for an input with an untried choice, and the report lists every such choice.
   claim if succeeds {
     every at, input in @setup.inputs {
-      if input.distribution is :choices(listed) {
-        every choice in listed {
+      if input.distribution is :choices(choices) {
+        every choice in choices {
           @has_tried(at, choice.value)
             or (@keeps_out(input.name, result.safe_to_fix)
               and tried.lists(result.untried_choices, input.name, choice.value))
@@ -328,8 +332,8 @@ pub fn Study.report(self) -> Report fails Unfinished | EstimateError {
     }
   }
 
-  claim if succeeds and @untried_choices() returns missed {
-    identical(result.untried_choices, missed)
+  claim if succeeds and @untried_choices() returns untried {
+    identical(result.untried_choices, untried)
   }
 
   // Each input that's safe to fix has a value to hold it at, which its model may be given.
@@ -345,10 +349,10 @@ pub fn Study.report(self) -> Report fails Unfinished | EstimateError {
   claim if succeeds { @are_its_failures(result.failures) }
 
   // The shares come from each block in which no run failed, once, and from no other.
-  claim before sobol.divide(blocks, screened, confidence) {
-    @measuring is some(second)
-      and second.ledger.are_surviving_outputs(blocks)
-      and @screening.ledger.are_surviving_outputs(screened)
+  claim before sobol.divide(blocks, screening_outputs, confidence) {
+    @measuring is some(measuring)
+      and measuring.ledger.are_surviving_outputs(blocks)
+      and @screening.ledger.are_surviving_outputs(screening_outputs)
       and identical(confidence, @setup.confidence)
   }
 
@@ -364,7 +368,7 @@ pub fn Study.report(self) -> Report fails Unfinished | EstimateError {
   }
 
   claim if succeeds {
-    @measuring is some(second) and result.blocks_used == second.ledger.surviving_blocks().size
+    @measuring is some(measuring) and result.blocks_used == measuring.ledger.surviving_blocks().size
   }
 
   measuring = @measuring else fail Unfinished {}
@@ -372,11 +376,11 @@ pub fn Study.report(self) -> Report fails Unfinished | EstimateError {
 
   selection = measuring.findings.selection
   blocks = ledger.into_outputs(measuring.ledger.complete_blocks())
-  screened = ledger.into_outputs(@screening.ledger.complete_blocks())
-  indices = sobol.divide(blocks, screened, @setup.confidence)
+  screening_outputs = ledger.into_outputs(@screening.ledger.complete_blocks())
+  indices = sobol.divide(blocks, screening_outputs, @setup.confidence)
   ranked = @kept_shares(selection, indices).sorted_by(share => -share.total.estimate)
-  prove @has_listed_in(ranked)
-  screened_out = @screened_share(selection, indices)
+  prove @has_always_measured_in(ranked)
+  screened_out = @screened_out_share(selection, indices)
   var all = copy ranked
   if screened_out is some(share) { all.push(share) }
   linked = @linked_to_failures(measuring)
@@ -410,28 +414,29 @@ fn Study.run(self, id: Int) -> Run {
   }
 }
 
-// Plans the second stage from the complete blocks of the first.
+// Plans measuring from screening's complete blocks.
 fn plan_measuring(
   setup: Setup,
-  inputs: Space,
-  first: ScreeningPlan,
+  space: Space,
+  screening: ScreeningPlan,
   blocks: [Complete],
 ) -> (Findings, MeasuringPlan) {
-  claim result.1.layout.first_run == first.layout.end() and result.1.layout.fits_in(setup.budget)
-  claim result.0.selection.keeps_listed(inputs.factors)
+  claim result.1.layout.first_run == screening.layout.end()
+    and result.1.layout.fits_in(setup.budget)
+  claim result.0.selection.keeps_always_measured(space.factors)
 
   // Screening loses none of the blocks.
   claim before morris.screen(_, trials, _, _) {
     identical(trials.map(trial => trial.outputs), blocks.map(found => found.outputs))
   }
 
-  spent = first.layout.end()
-  factors = inputs.factor_counts()
-  max_shares = budget.bearable_shares(setup.budget, factors, first.layout, blocks.size)
-  trials = first.trials(blocks, setup.randomness)
-  findings = morris.screen(inputs.factors, trials, setup.threshold, max_shares)
+  spent = screening.layout.end()
+  factors = space.factor_counts()
+  max_shares = budget.bearable_shares(setup.budget, factors, screening.layout, blocks.size)
+  trials = screening.trials(blocks, setup.randomness)
+  findings = morris.screen(space.factors, trials, setup.threshold, max_shares)
   layout = budget.measuring(setup.budget, spent, findings.selection.shares().size)
-  plan = MeasuringPlan.new(inputs, findings.selection, layout, first.layout.blocks)
+  plan = MeasuringPlan.new(space, findings.selection, layout, screening.layout.blocks)
   (findings, plan)
 }
 
@@ -443,26 +448,26 @@ fn Study.failures_in(self, ledger: Ledger) -> List<Failure> {
   })
 }
 
-fn Study.linked_to_failures(self, second: Measuring) -> List<Text> {
-  claim result.is_empty() or @screening.ledger.has_failure() or second.ledger.has_failure()
+fn Study.linked_to_failures(self, measuring: Measuring) -> List<Text> {
+  claim result.is_empty() or @screening.ledger.has_failure() or measuring.ledger.has_failure()
 
   links.find(
     @space,
     @screening.plan.tally(@screening.ledger.losses(), @setup.randomness),
-    second.plan.tally(second.ledger.losses(), @setup.randomness),
+    measuring.plan.tally(measuring.ledger.losses(), @setup.randomness),
     @setup.confidence,
   )
 }
 
 // Returns the inputs that can't be called safe to fix, whatever their shares.
 fn barred_by(linked: [Text], untried: [Untried], groups: [Group]) -> Set<Text> {
-  space.with_their_groups(linked + untried.map(missed => missed.input), groups)
+  space.with_their_groups(linked + untried.map(entry => entry.input), groups)
 }
 
 fn Study.kept_shares(self, selection: Selection, indices: [Indices]) -> List<Share> {
-  proved require selection.keeps_listed(@space.factors)
+  proved require selection.keeps_always_measured(@space.factors)
 
-  claim @has_listed_in(result)
+  claim @has_always_measured_in(result)
   claim every share in result {
     (share.verdict is :negligible) == (share.total.high < @setup.threshold)
   }
@@ -473,7 +478,7 @@ fn Study.kept_shares(self, selection: Selection, indices: [Indices]) -> List<Sha
   })
 }
 
-fn Study.screened_share(self, selection: Selection, indices: [Indices]) -> Share? {
+fn Study.screened_out_share(self, selection: Selection, indices: [Indices]) -> Share? {
   if selection.screened_out.is_empty() { return none }
   inputs = selection.screened_out.flat_map(at => @space.factors[at].inputs)
   shares.judge("(screened out)", inputs, indices[selection.kept.size], @setup.threshold)
@@ -517,7 +522,7 @@ spec fn Study.has_failed(self, failure: Failure) -> Bool {
 }
 
 // Whether each name to always measure has one of these shares, or its group has.
-spec fn Study.has_listed_in(self, measured: [Share]) -> Bool {
+spec fn Study.has_always_measured_in(self, measured: [Share]) -> Bool {
   opaque
   every name in @setup.always_measure {
     any share in measured { space.stands_for(name, share.name, @setup.groups) }
@@ -557,7 +562,7 @@ internal spec fn Study.agrees_with(self, other: Study) -> Bool {
 }
 
 spec fn Study.is_lost(self, id: Int) -> Bool {
-  results = @ledger_of(id)
-  results.layout.has(id)
-    and results.has_failure_in((id - results.layout.first_run) / results.layout.block_size)
+  ledger = @ledger_of(id)
+  ledger.layout.has(id)
+    and ledger.has_failure_in((id - ledger.layout.first_run) / ledger.layout.block_size)
 }

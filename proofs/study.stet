@@ -18,7 +18,9 @@ pub proof fn same_findings(a: Study, b: Study) {
 
   done_ledgers_agree(a.screening.ledger, b.screening.ledger)
   if a.measuring is some(x) and b.measuring is some(y) {
-    same_complete_blocks(a.screening.ledger, b.screening.ledger, x.screened, y.screened)
+    same_complete_blocks(
+      a.screening.ledger, b.screening.ledger, x.screening_blocks, y.screening_blocks,
+    )
     prove identical(x.findings, y.findings) and identical(x.plan, y.plan)
     done_ledgers_agree(x.ledger, y.ledger)
     same_but_for_failures(a, b)
@@ -38,7 +40,9 @@ pub proof fn same_report(a: Study, b: Study) {
 
   same_progress(a.screening.ledger, b.screening.ledger)
   if a.measuring is some(x) and b.measuring is some(y) {
-    same_complete_blocks(a.screening.ledger, b.screening.ledger, x.screened, y.screened)
+    same_complete_blocks(
+      a.screening.ledger, b.screening.ledger, x.screening_blocks, y.screening_blocks,
+    )
     same_progress(x.ledger, y.ledger)
     same_but_for_failures(a, b)
     same_failures(a, b, a.failures(), b.failures())
@@ -84,8 +88,8 @@ proof fn done_ledgers_agree(a: Ledger, b: Ledger) {
 
   claim ledgers_agree(a, b)
 
-  prove every block in a.dropped { b.dropped.has(block) }
-  prove every block in b.dropped { a.dropped.has(block) }
+  prove every block in a.lost { b.lost.has(block) }
+  prove every block in b.lost { a.lost.has(block) }
 }
 
 proof fn same_progress(a: Ledger, b: Ledger) {

@@ -84,18 +84,24 @@ pub fn affordable_shares(budget: Size, spent: Size) -> Int {
   (budget - spent) / min_measuring_blocks - 2
 }
 
-// Returns how many shares can be measured if runs go on failing as they did in the `first` stage.
+// Returns how many shares can be measured if runs go on failing as they did in screening.
 // Each share makes a block one run longer, and so likelier to be lost.
-pub fn bearable_shares(budget: Size, factors: FactorCounts, first: Layout, surviving: Size) -> Int {
+pub fn bearable_shares(
+  budget: Size,
+  factors: FactorCounts,
+  screening_layout: Layout,
+  surviving: Size,
+) -> Int {
   fewest = fewest_shares(factors)
-  most = min(factors.all, affordable_shares(budget, first.end()))
+  most = min(factors.all, affordable_shares(budget, screening_layout.end()))
 
   // Losing every block gives no rate to plan by, so it's taken for an outage.
   if surviving == 0 { return most }
 
-  run_survival = (F64(surviving) / F64(first.blocks)).pow(1.0 / F64(first.block_size))
+  run_survival =
+    (F64(surviving) / F64(screening_layout.blocks)).pow(1.0 / F64(screening_layout.block_size))
   for shares in reverse fewest + 1..=most {
-    layout = measuring(budget, first.end(), shares)
+    layout = measuring(budget, screening_layout.end(), shares)
     expected_blocks = F64(layout.blocks) * run_survival.pow(F64(layout.block_size))
     if expected_blocks >= min_expected_blocks { return shares }
   }
@@ -118,6 +124,6 @@ pub fn measuring(budget: Size, spent: Size, shares: Count) -> Layout {
 
 // Returns the most blocks that the two stages can have, which is when screening keeps least.
 pub fn most_blocks(budget: Size, factors: FactorCounts) -> Int {
-  first = screening(budget, factors)
-  first.blocks + measuring(budget, first.end(), fewest_shares(factors)).blocks
+  screening_layout = screening(budget, factors)
+  screening_layout.blocks + measuring(budget, screening_layout.end(), fewest_shares(factors)).blocks
 }

@@ -34,11 +34,11 @@ test "shares are only given up for failures, and two are always left" (
 ) {
   factors = FactorCounts { all: 1 + Int(more_factors), always_measured: 0 }
   budget = smallest(factors) + more_runs
-  first = screening(budget, factors)
-  most = min(factors.all, affordable_shares(budget, first.end()))
-  expect bearable_shares(budget, factors, first, first.blocks) == most
+  screening_layout = screening(budget, factors)
+  most = min(factors.all, affordable_shares(budget, screening_layout.end()))
+  expect bearable_shares(budget, factors, screening_layout, screening_layout.blocks) == most
   expect min(factors.all, 2)
-    <= bearable_shares(budget, factors, first, surviving % first.blocks)
+    <= bearable_shares(budget, factors, screening_layout, surviving % screening_layout.blocks)
     <= most
 }
 
@@ -61,9 +61,10 @@ test "whatever fails, there's a share for each factor to always measure, and one
 ) {
   factors = FactorCounts { all: max(Int(always_measured) + others, 1), always_measured }
   budget = smallest(factors) + more_runs
-  first = screening(budget, factors)
-  shares = bearable_shares(budget, factors, first, surviving % (first.blocks + 1))
+  screening_layout = screening(budget, factors)
+  shares =
+    bearable_shares(budget, factors, screening_layout, surviving % (screening_layout.blocks + 1))
   expect shares > always_measured or shares == factors.all
-  second = measuring(budget, first.end(), shares)
-  expect first.blocks + second.blocks <= most_blocks(budget, factors)
+  measuring_layout = measuring(budget, screening_layout.end(), shares)
+  expect screening_layout.blocks + measuring_layout.blocks <= most_blocks(budget, factors)
 }

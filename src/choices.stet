@@ -9,12 +9,12 @@ pub data Choice { value: F64, weight: F64 }
 pub type Choices { pub readonly values: List<F64>, weight_so_far: List<F64> }
 
 // The values have to be finite, and the weights finite and above 0.
-pub fn Choices.new(listed: [Choice]) -> Choices {
-  require not listed.is_empty()
+pub fn Choices.new(choices: [Choice]) -> Choices {
+  require not choices.is_empty()
 
-  claim every value in result.values { is_listed(value, listed) }
+  claim every value in result.values { is_one_of(value, choices) }
 
-  rising = listed.sorted_by(choice => choice.value)
+  rising = choices.sorted_by(choice => choice.value)
   scale = Scale.fitting([rising.map(choice => choice.weight)])
   var weight_so_far = rising.map(choice => scale.apply(choice.weight))
   for at in 1..weight_so_far.size { weight_so_far[at] += weight_so_far[at - 1] }
@@ -34,6 +34,6 @@ pub fn Choices.at(self, position: F64) -> F64 {
 pub fn Choices.median(self) -> F64 { @at(0.5 - F64(@values.size) * F64.epsilon() / 2.0) }
 
 // Whether it's one of these choices, bit for bit.
-pub spec fn is_listed(value: F64, listed: [Choice]) -> Bool {
-  any choice in listed { identical(choice.value, value) }
+pub spec fn is_one_of(value: F64, choices: [Choice]) -> Bool {
+  any choice in choices { identical(choice.value, value) }
 }

@@ -1,6 +1,6 @@
 // Checks an input's distribution, and finds its value at any percentile.
 
-import ./choices { Choice, Choices }
+import ./choices { Choice, Choices, is_one_of }
 import ./normal { Normal }
 import ./scale { Scale }
 
@@ -25,8 +25,8 @@ pub fn Distribution.needs_finite_range(self) -> Bool {
 pub fn Distribution.has_tails(self) -> Bool { self is :normal(_, _) | :log_normal(_, _) }
 
 // This is empty unless it's a list of choices.
-pub fn Distribution.listed_values(self) -> List<F64> {
-  if self is :choices(listed) { listed.map(choice => choice.value) } else { [] }
+pub fn Distribution.choice_values(self) -> List<F64> {
+  if self is :choices(choices) { choices.map(choice => choice.value) } else { [] }
 }
 
 // What's wrong with a distribution.
@@ -80,7 +80,7 @@ pub fn Quantiles.new(distribution: Distribution, low: F64, high: F64) -> Quantil
   require if distribution.needs_finite_range() { low.is_finite() and high.is_finite() }
 
   claim if succeeds { low <= result.low and result.high <= high }
-  claim if succeeds and distribution is :choices(listed) { result.gives_only(listed) }
+  claim if succeeds and distribution is :choices(choices) { result.gives_only(choices) }
 
   (lowest, highest) = (max(low, -F64.max_value()), min(high, F64.max_value()))
   if not (lowest <= highest) { fail :empty_range }
@@ -104,7 +104,7 @@ fn Shape.new(distribution: Distribution, low: F64, high: F64) -> Shape fails Fla
       logarithm = checked_normal(mean, deviation, low.ln(), high.ln())
       if logarithm.is_flat() { :log_uniform } else { :log_normal(logarithm) }
     }
-    :choices(listed) => :choices(checked_choices(listed, low, high))
+    :choices(choices) => :choices(checked_choices(choices, low, high))
   }
 }
 
@@ -116,14 +116,14 @@ fn checked_normal(mean: F64, deviation: F64, low: F64, high: F64) -> Normal fail
   bell
 }
 
-fn checked_choices(listed: [Choice], low: F64, high: F64) -> Choices fails Flaw {
-  if listed.is_empty() { fail :no_choices }
-  for Choice { value, weight } in listed {
+fn checked_choices(choices: [Choice], low: F64, high: F64) -> Choices fails Flaw {
+  if choices.is_empty() { fail :no_choices }
+  for Choice { value, weight } in choices {
     if not (value.is_finite() and low <= value <= high) { fail :bad_choice(value) }
     if not (0.0 < weight < F64.infinity()) { fail :bad_weight(value) }
   }
 
-  rising = Choices.new(listed)
+  rising = Choices.new(choices)
   for at in 1..rising.values.size {
     if rising.values[at - 1] == rising.values[at] { fail :repeated_choice(rising.values[at]) }
   }
@@ -182,10 +182,10 @@ spec fn Quantiles.can_give(self, value: F64) -> Bool {
   value.is_finite()
     and @low <= value <= @high
     and if @shape is :choices(rising) {
-      any listed in rising.values { identical(listed, value) }
+      any one in rising.values { identical(one, value) }
     }
 }
 
-pub spec fn Quantiles.gives_only(self, listed: [Choice]) -> Bool {
-  @shape is :choices(rising) and every value in rising.values { choices.is_listed(value, listed) }
+pub spec fn Quantiles.gives_only(self, choices: [Choice]) -> Bool {
+  @shape is :choices(rising) and every value in rising.values { is_one_of(value, choices) }
 }

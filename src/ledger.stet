@@ -26,7 +26,7 @@ pub type Ledger {
   // The runs that failed are kept apart, so that listing them needn't look at the others.
   failed: Set<Int> = Set(),
   // These are the blocks in which a run failed.
-  pub readonly dropped: Set<Int> = Set(),
+  pub readonly lost: Set<Int> = Set(),
   // This is the lowest id that's pending, or the layout's end.
   first_pending: Int,
 }
@@ -38,11 +38,11 @@ pub type Ledger {
     if outcome is :failed(_) { @failed.has(run) }
   }
   claim every run in @failed { @outcomes.get(run) is some(:failed(_)) }
-  // A block is dropped just when one of its runs has failed.
+  // A block is lost just when one of its runs has failed.
   claim every run, outcome in @outcomes {
-    if outcome is :failed(_) { @dropped.has(@layout.block_of(run)) }
+    if outcome is :failed(_) { @lost.has(@layout.block_of(run)) }
   }
-  claim every block in @dropped { @has_failure_in(block) }
+  claim every block in @lost { @has_failure_in(block) }
   claim @layout.first_run <= @first_pending <= @layout.end()
   claim @is_done() or @is_pending(@first_pending)
   claim every run in @layout.first_run..@first_pending { not @is_pending(run) }
@@ -81,11 +81,11 @@ pub fn Ledger.record(edit self, run: Int, outcome: Outcome) fails RunError {
     other == run or identical(@outcomes.get(other), (old @outcomes).get(other))
   }
 
-  // A failure drops its own block, and no other.
+  // A failure loses its own block, and no other.
   claim if succeeds {
     every block: Int {
-      @dropped.has(block)
-        == ((old @dropped).has(block) or (is_failure and block == @layout.block_of(run)))
+      @lost.has(block)
+        == ((old @lost).has(block) or (is_failure and block == @layout.block_of(run)))
     }
   }
 
@@ -95,14 +95,14 @@ pub fn Ledger.record(edit self, run: Int, outcome: Outcome) fails RunError {
 
   if kept is :failed(_) {
     @failed.add(run)
-    @dropped.add(@layout.block_of(run))
+    @lost.add(@layout.block_of(run))
   }
 
   @outcomes[run] = kept
 
   // This can't call `is_pending`, since the type's claims don't hold until it ends.
   while @first_pending < @layout.end() {
-    if not @outcomes.has(@first_pending) and not @dropped.has(@layout.block_of(@first_pending)) {
+    if not @outcomes.has(@first_pending) and not @lost.has(@layout.block_of(@first_pending)) {
       break
     }
 
@@ -130,9 +130,9 @@ pub fn Outcome.as_kept(self) -> Outcome {
 
 pub fn Ledger.is_done(self) -> Bool { @first_pending >= @layout.end() }
 
-// Nobody has to evaluate the rest of a dropped block.
+// Nobody has to evaluate the rest of a lost block.
 fn Ledger.is_pending(self, run: Int) -> Bool {
-  not @outcomes.has(run) and not @dropped.has(@layout.block_of(run))
+  not @outcomes.has(run) and not @lost.has(@layout.block_of(run))
 }
 
 // Returns the first ids, from `from` on, whose outcomes are still needed.
@@ -208,7 +208,7 @@ pub fn Ledger.losses(self) -> List<Bool> {
   claim result.size == @layout.blocks
   claim every block, is_lost in result { is_lost == @has_failure_in(block) }
 
-  List.filled_by(@layout.blocks, block => @dropped.has(block))
+  List.filled_by(@layout.blocks, block => @lost.has(block))
 }
 
 // Returns the id and the reason of each failed run, once and in order.

@@ -47,8 +47,8 @@ fn Losses.add(edit self, is_lost: Bool) {
 fn is_in(part: Int, position: F64) -> Bool { F64(part) <= position * F64(steps) <= F64(part + 2) }
 
 // Returns the inputs that have a part which too many lost blocks touch, in the setup's order.
-pub fn find(space: Space, first: Tally, second: Tally, confidence: F64) -> List<Text> {
-  if first.all.lost == 0 and second.all.lost == 0 { return [] }
+pub fn find(space: Space, screening: Tally, measuring: Tally, confidence: F64) -> List<Text> {
+  if screening.all.lost == 0 and measuring.all.lost == 0 { return [] }
 
   // This is Sidak's correction, by which the confidence is for the whole list.
   varying = space.varying_inputs()
@@ -57,7 +57,7 @@ pub fn find(space: Space, first: Tally, second: Tally, confidence: F64) -> List<
 
   var linked = List<Text>()
   for (name, axis) in varying {
-    chances = List.filled_by(parts, part => chance_of_crowding(first, second, axis, part))
+    chances = List.filled_by(parts, part => chance_of_crowding(screening, measuring, axis, part))
     if chances.any(chance => chance < level) { linked.push(name) }
   }
 
@@ -67,14 +67,14 @@ pub fn find(space: Space, first: Tally, second: Tally, confidence: F64) -> List<
 // Returns the chance that at least this many lost blocks would touch a part, if each stage had lost
 // its blocks at random. This is Fisher's exact test. The stages aren't pooled, since they differ in
 // both how often a block is lost and how often it touches a part, which would look like a link.
-fn chance_of_crowding(first: Tally, second: Tally, axis: Int, part: Int) -> F64 {
-  (in_first, in_second) = (first.touching[axis][part], second.touching[axis][part])
-  var at_least = overlap_chances(second.all, in_second.blocks)
+fn chance_of_crowding(screening: Tally, measuring: Tally, axis: Int, part: Int) -> F64 {
+  (in_screening, in_measuring) = (screening.touching[axis][part], measuring.touching[axis][part])
+  var at_least = overlap_chances(measuring.all, in_measuring.blocks)
   for count in reverse 1..at_least.size { at_least[count - 1] += at_least[count] }
 
   var total = 0.0
-  for count, chance in overlap_chances(first.all, in_first.blocks) {
-    needed = max(in_first.lost + in_second.lost - count, 0)
+  for count, chance in overlap_chances(screening.all, in_screening.blocks) {
+    needed = max(in_screening.lost + in_measuring.lost - count, 0)
     if needed < at_least.size { total += chance * at_least[needed] }
   }
 

@@ -24,14 +24,14 @@ fn every_overlap(blocks: [Drawn]) -> List<Int> {
 }
 
 test "the chance of crowding matches a count of every way to lose the blocks" (
-  first: Few,
-  second: Few,
+  screening: Few,
+  measuring: Few,
 ) {
-  seen = (first + second).count(block => block.touches and block.is_lost)
-  in_second = every_overlap(second)
-  ways = every_overlap(first).flat_map(one => in_second.map(other => one + other))
+  seen = (screening + measuring).count(block => block.touches and block.is_lost)
+  in_measuring = every_overlap(measuring)
+  ways = every_overlap(screening).flat_map(one => in_measuring.map(other => one + other))
   exact = F64(ways.count(overlap => overlap >= seen)) / F64(ways.size)
-  expect chance_of_crowding(tally_of(first), tally_of(second), 0, 0).is_near(exact, 1e-12)
+  expect chance_of_crowding(tally_of(screening), tally_of(measuring), 0, 0).is_near(exact, 1e-12)
 }
 
 test "the chances of a large stage still add up to 1" {

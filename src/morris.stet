@@ -42,7 +42,7 @@ type Ranking { order: List<Int>, strong: Size }
 pub fn screen(factors: [Factor], trials: [Trial], threshold: F64, max_shares: Int) -> Findings {
   require max_shares >= 1
 
-  claim result.selection.keeps_listed(factors)
+  claim result.selection.keeps_always_measured(factors)
 
   // One block is too little to say how strong the strongest factors are.
   by_factor = shrunk_effects(factors.size, if trials.size < 2 { [] } else { trials })
@@ -129,7 +129,7 @@ fn rank(known: [F64?], threshold: F64) -> Ranking {
 fn select(factors: [Factor], ranking: Ranking, max_shares: Int) -> Selection {
   require ranking.order.size == factors.size
 
-  claim result.keeps_listed(factors)
+  claim result.keeps_always_measured(factors)
 
   others = ranking.order.filter(at => not factors[at].is_always_measured)
   var others_kept = ranking.order[..ranking.strong].count(at => not factors[at].is_always_measured)
@@ -155,7 +155,7 @@ fn select(factors: [Factor], ranking: Ranking, max_shares: Int) -> Selection {
 fn mean(numbers: [F64]) -> F64 { numbers.sum() / F64(numbers.size) }
 
 // Whether each factor that's always measured is kept.
-pub spec fn Selection.keeps_listed(self, factors: [Factor]) -> Bool {
+pub spec fn Selection.keeps_always_measured(self, factors: [Factor]) -> Bool {
   opaque
   every at, factor in factors {
     if factor.is_always_measured { @kept.has(at) }

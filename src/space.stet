@@ -5,7 +5,7 @@
 // axis, except that a lockstep group shares one.
 
 import ./budget { FactorCounts }
-import ./choices
+import ./choices { is_one_of }
 import ./distribution { Distribution, Flaw, Quantiles }
 
 // An uncertain input, whose values are from low to high. An end that's left out is infinite.
@@ -92,14 +92,14 @@ pub fn Space.new(inputs: [Input], groups: [Group], always_measure: [Text]) -> Sp
     axis_of_input.push(factor.axes[factor.axes.size - 1])
   }
 
-  for done, listed in always_measure {
+  for done, name in always_measure {
     invariant every key, one in factors { one.name == key }
     invariant every earlier in always_measure[..done] {
       any key, one in factors { one.is_always_measured and stands_for(earlier, key, groups) }
     }
 
-    name = if group_of.get(listed) is some(at) { groups[at].name } else { listed }
-    edit factor = factors.get(name) else fail :unknown_name(listed)
+    factor_name = if group_of.get(name) is some(at) { groups[at].name } else { name }
+    edit factor = factors.get(factor_name) else fail :unknown_name(name)
     factor.is_always_measured = true
   }
 
@@ -221,7 +221,7 @@ pub spec fn Space.always_measures(self, names: [Text], groups: [Group]) -> Bool 
 pub spec fn Input.allows(self, value: F64) -> Bool {
   value.is_finite()
     and @low <= value <= @high
-    and if @distribution is :choices(listed) { choices.is_listed(value, listed) }
+    and if @distribution is :choices(choices) { is_one_of(value, choices) }
 }
 
 pub spec fn Held.is_allowed_by(self, inputs: [Input]) -> Bool {
@@ -231,5 +231,5 @@ pub spec fn Held.is_allowed_by(self, inputs: [Input]) -> Bool {
 spec fn Input.allows_all(self, quantiles: Quantiles) -> Bool {
   @low <= quantiles.low
     and quantiles.high <= @high
-    and if @distribution is :choices(listed) { quantiles.gives_only(listed) }
+    and if @distribution is :choices(choices) { quantiles.gives_only(choices) }
 }

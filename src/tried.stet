@@ -30,15 +30,15 @@ pub fn Tried.has(self, input: Int, value: F64) -> Bool { @choices.has((input, va
 // Returns each input that has untried choices, in order.
 pub fn Tried.missing(self, inputs: [Input]) -> List<Untried> {
   claim every at, input in inputs {
-    if input.distribution is :choices(listed) {
-      every choice in listed {
+    if input.distribution is :choices(choices) {
+      every choice in choices {
         @has(at, choice.value) or lists(result, input.name, choice.value)
       }
     }
   }
 
   by_input = List.filled_by(inputs.size, at => {
-    values = inputs[at].distribution.listed_values().filter(value => not @has(at, value))
+    values = inputs[at].distribution.choice_values().filter(value => not @has(at, value))
     Untried { input: inputs[at].name, values: values.sorted() }
   })
 
@@ -46,7 +46,7 @@ pub fn Tried.missing(self, inputs: [Input]) -> List<Untried> {
 }
 
 pub spec fn lists(untried: [Untried], input: Text, value: F64) -> Bool {
-  any missed in untried {
-    missed.input == input and any one in missed.values { identical(one, value) }
+  any entry in untried {
+    entry.input == input and any one in entry.values { identical(one, value) }
   }
 }

@@ -114,7 +114,7 @@ test "a listed input is measured after an outage, on the smallest budget" {
   expect measured(report) == ["x29"]
 }
 
-data Drawn { weight: u8, is_grouped: Bool, is_listed: Bool }
+data Drawn { weight: u8, is_grouped: Bool, is_always_measured: Bool }
 type Model = List<Drawn> where 1 <= it.size <= 12
 type Percent = Int where 0 <= it <= 100
 
@@ -125,9 +125,10 @@ test "whatever fails in screening, each listed input is moved alone or with its 
   seed: Int,
 ) {
   all = List.filled_by(model.size, at => at)
-  (grouped, listed) =
-    (all.filter(at => model[at].is_grouped), all.filter(at => model[at].is_listed))
-  var setup = setup_of(numbered(model.size), 0, seed, always_measure: listed.map(at => "x{at}"))
+  (grouped, always_measured) =
+    (all.filter(at => model[at].is_grouped), all.filter(at => model[at].is_always_measured))
+  var setup =
+    setup_of(numbered(model.size), 0, seed, always_measure: always_measured.map(at => "x{at}"))
   if not grouped.is_empty() {
     setup.groups.push(Group { name: "g", members: grouped.map(at => "x{at}") })
   }
@@ -145,7 +146,7 @@ test "whatever fails in screening, each listed input is moved alone or with its 
   measuring = runs.filter(run => run.method == :sobol)
   block = measuring[..measuring.size / report.blocks_used]
   moves = block.map(run => all.filter(at => run.values[at] != block[0].values[at]))
-  for input in listed {
+  for input in always_measured {
     together = if model[input].is_grouped { grouped } else { List.filled(1, input) }
     expect moves.has(together)
     expect report.shares.any(share => share.inputs == together.map(at => "x{at}"))

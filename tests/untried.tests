@@ -113,8 +113,8 @@ test "the untried choices are just those in no run of a surviving measuring bloc
 
   var expected = List<Untried>()
   for at, rarities in model {
-    listed = List.filled_by(rarities.size, value => F64(value))
-    values = listed.filter(value => not counted.any(run => run.values[at] == value))
+    choices = List.filled_by(rarities.size, value => F64(value))
+    values = choices.filter(value => not counted.any(run => run.values[at] == value))
     if not values.is_empty() { expected.push(Untried { input: "x{at}", values }) }
   }
 
