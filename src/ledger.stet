@@ -61,14 +61,6 @@ pub fn Ledger.record(edit self, run: Int, outcome: Outcome) fails RunError {
 
   claim fails == (not @layout.has(run) or is_conflict)
   claim if fails { identical(self, old self) }
-  claim if succeeds {
-    if is_failure {
-      @outcomes.get(run) is some(:failed(_))
-    } else {
-      @outcomes.get(run) == some(outcome)
-    }
-  }
-
   claim if succeeds { identical(@outcomes.get(run), some(outcome.as_kept())) }
 
   // A repeat changes no outcome.
