@@ -425,7 +425,7 @@ fn plan_measuring(
     and result.1.layout.fits_in(setup.budget)
   claim result.0.selection.keeps_always_measured(space.factors)
 
-  // Screening loses none of the blocks.
+  // Screening is given every one of these blocks.
   claim before morris.screen(_, trials, _, _) {
     identical(trials.map(trial => trial.outputs), blocks.map(found => found.outputs))
   }

@@ -65,8 +65,8 @@ pub type MeasuringPlan {
   // Each run of a block moves these axes away from the base point.
   axes_of_slot: List<List<Int>>,
   axis_count: Size,
-  // Its blocks are numbered after these, so that no random number is used twice.
-  screening_blocks: Size,
+  // Its blocks are numbered after screening's, so that no random number is used twice.
+  first_block: Size,
 }
 
 // The factors that were screened out aren't held fixed. They move as one more group, whose total
@@ -75,7 +75,7 @@ pub fn MeasuringPlan.new(
   space: Space,
   selection: Selection,
   layout: Layout,
-  screening_blocks: Size,
+  first_block: Size,
 ) -> MeasuringPlan {
   var axes_of_slot = List.filled(1, List<Int>())
   for share in selection.shares() {
@@ -83,7 +83,7 @@ pub fn MeasuringPlan.new(
   }
 
   axes_of_slot.push(List.filled_by(space.axis_count, axis => axis))
-  MeasuringPlan { layout, axes_of_slot, axis_count: space.axis_count, screening_blocks }
+  MeasuringPlan { layout, axes_of_slot, axis_count: space.axis_count, first_block }
 }
 
 // Returns the run that an id stands for.
@@ -118,7 +118,7 @@ pub fn MeasuringPlan.tally(self, losses: [Bool], randomness: Randomness) -> Tall
 }
 
 fn MeasuringPlan.points(self, block: Int, randomness: Randomness) -> Block {
-  randomness.measuring_block(@screening_blocks + block, @axis_count)
+  randomness.measuring_block(@first_block + block, @axis_count)
 }
 
 // Whether each of these choices is in some run of a block that wasn't lost.

@@ -6,8 +6,12 @@ const abc: List<Input> = [
 
 fn group(name: Str, members: [Text]) -> Group { Group { name, members } }
 
+fn space_of(inputs: [Input], groups: [Group]) -> Space {
+  Space.new(inputs, groups, always_measure: [])
+}
+
 test "a group is one factor, whose members have their own values" {
-  space = Space.new(abc, [group("ends", ["c", "a"])], always_measure: [])
+  space = space_of(abc, [group("ends", ["c", "a"])])
   expect space.factors == [
     Factor { name: "ends", inputs: ["a", "c"], axes: [0, 2] },
     Factor { name: "b", inputs: ["b"], axes: [1] },
@@ -16,38 +20,26 @@ test "a group is one factor, whose members have their own values" {
 }
 
 test "inputs in lockstep are at the same fraction of their ranges" {
-  space = Space.new(
-    abc,
-    [Group { name: "ends", members: ["a", "c"], in_lockstep: true }],
-    always_measure: [],
-  )
+  space = space_of(abc, [Group { name: "ends", members: ["a", "c"], in_lockstep: true }])
   expect space.values_at([0.25, 1.0]) == [2.5, 1.0, 125.0]
 }
 
 test "bad inputs are refused" {
-  expect Space.new([], [], always_measure: []) fails :no_inputs
-  expect Space.new(abc + abc, [], always_measure: []) fails :repeated_name("a")
+  expect space_of([], []) fails :no_inputs
+  expect space_of(abc + abc, []) fails :repeated_name("a")
   high = each(-1.0, F64.nan(), F64.infinity())
-  expect Space.new([Input { name: "x", low: 0.0, high }], [], always_measure: []) fails :bad_range(
-    "x"
-  )
+  expect space_of([Input { name: "x", low: 0.0, high }], []) fails :bad_range("x")
 }
 
 test "bad groups are refused" {
-  expect Space.new(abc, [group("b", ["a"])], always_measure: []) fails :repeated_name("b")
-  expect Space.new(abc, [group("g", [])], always_measure: []) fails :empty_group("g")
-  expect Space.new(abc, [group("g", ["z"])], always_measure: []) fails :unknown_member("g", "z")
-  expect Space.new(
-    abc,
-    [group("g", ["a"]), group("h", ["a"])],
-    always_measure: [],
-  ) fails :grouped_twice("a")
+  expect space_of(abc, [group("b", ["a"])]) fails :repeated_name("b")
+  expect space_of(abc, [group("g", [])]) fails :empty_group("g")
+  expect space_of(abc, [group("g", ["z"])]) fails :unknown_member("g", "z")
+  expect space_of(abc, [group("g", ["a"]), group("h", ["a"])]) fails :grouped_twice("a")
 }
 
 test "the widest and the narrowest ranges both work" {
   wide = Input { name: "wide", low: -F64.max_value(), high: F64.max_value() }
   narrow = Input { name: "narrow", low: 0.1, high: 0.1 }
-  expect Space.new([wide, narrow], [], always_measure: [])
-      .values_at([0.5, F64(each(0..=10)) / 10.0])
-    == [0.0, 0.1]
+  expect space_of([wide, narrow], []).values_at([0.5, F64(each(0..=10)) / 10.0]) == [0.0, 0.1]
 }
