@@ -12,6 +12,8 @@ pub fn any_order(start: Study, first: [Arrival], second: [Arrival]) -> ProofOnly
 
   one = after(start, first)
   other = after(start, second)
+
+  // Both end with the same outcomes, and `same_report` needs no more than that.
   prove every id: Int { identical(one.outcome(id), other.outcome(id)) }
   proof if one.is_done() { sensitivity.same_report(one, other) }
   proof if other.is_done() { sensitivity.same_report(other, one) }

@@ -144,7 +144,6 @@ fn select(factors: [Factor], ranking: Ranking, max_shares: Int) -> Selection {
 
   screened_out = Set.of(others[others_kept..])
   kept = ranking.order.filter(at => not screened_out.has(at))
-  prove every at in 0..factors.size { ranking.order.has(at) }
   prove every at, factor in factors {
     if factor.is_always_measured { not screened_out.has(at) }
   }

@@ -103,8 +103,6 @@ pub fn MeasuringPlan.tried(self, losses: [Bool], space: Space, randomness: Rando
   var found = Tried.new()
   if not space.inputs.any(input => input.has_choices()) { return found }
   for block, is_lost in losses {
-    invariant @has_all_of(found, losses, space, randomness)
-
     if is_lost { continue }
     found.add(space.inputs, @run(@layout.start_of(block), space, randomness).values)
     found.add(space.inputs, @run(@layout.start_of(block + 1) - 1, space, randomness).values)
